@@ -1,0 +1,109 @@
+// The simulated flash chip. Everything in a Flash stands for something that's stored on the chip,
+// so none of it counts as the device's memory.
+//
+// It keeps the rules of NAND flash: an erase block's pages are written in order, and none can be
+// written again until they've all been erased. A call that breaks a rule panics.
+
+import ./name { Name }
+
+pub type Count = Int where 1 <= it < 1 << 32
+
+// The shape of a flash chip. A name has 32 bits for its page, which limits the number of pages.
+pub data Geometry {
+  erase_blocks: Count,
+  pages_per_erase_block: Count = 256,
+  page_size: Count = 4096,
+} where erase_blocks * pages_per_erase_block < 1 << 32
+
+pub fn Geometry.pages(self) -> Size { @erase_blocks * @pages_per_erase_block }
+
+// What a page is being used for. It's unused if it's erased, or if its contents were discarded.
+pub type Use = unused | named
+
+// The spare bytes beside a page's data. The tag is the writer's, and the cycle counts the times
+// that the page has been written, which a real chip would take from its erase block's header.
+pub data Spare { tag: u64 = 0, cycle: u32 = 0, use: Use = :unused }
+
+// The header of an erase block. `live` is the number of its pages that are in use, which on a real
+// chip would be a row of bits that are cleared one by one.
+pub data Header { erases: u32 = 0, written: u32 = 0, live: u32 = 0 }
+
+pub type Flash {
+  pub readonly geometry: Geometry,
+  pub readonly headers: List<Header>,
+  pub readonly spares: List<Spare>,
+  contents: List<u8>,
+}
+
+pub fn Flash.new(geometry: Geometry) -> Flash {
+  Flash {
+    geometry,
+    headers: List.filled(geometry.erase_blocks, Header {}),
+    spares: List.filled(geometry.pages(), Spare {}),
+    contents: List.filled(geometry.pages() * geometry.page_size, u8(0)),
+  }
+}
+
+// Whether the block that was given this name is still in that place.
+pub fn Flash.holds(self, name: Name) -> Bool {
+  @spares.get(name.page) is some(spare) and spare.cycle == name.cycle and spare.use is :named
+}
+
+pub fn Flash.read(self, page: u32) -> [u8] {
+  start = Int(page) * @geometry.page_size
+  @contents[start..start + @geometry.page_size]
+}
+
+pub fn Flash.is_full(self, erase_block: u32) -> Bool {
+  @headers[erase_block].written == @geometry.pages_per_erase_block
+}
+
+pub fn Flash.first_page(self, erase_block: u32) -> u32 {
+  erase_block * u32(@geometry.pages_per_erase_block)
+}
+
+// Writes the next page of an erase block.
+pub fn Flash.write(edit self, erase_block: u32, use: Use, tag: u64, bytes: [u8]) -> Name {
+  require bytes.size == @geometry.page_size
+
+  name = @take_next_page(erase_block, use, tag)
+  start = Int(name.page) * @geometry.page_size
+  @contents[start..start + bytes.size].copy_from(bytes)
+  name
+}
+
+// Copies a page to the next page of an erase block, and discards the original.
+pub fn Flash.move(edit self, page: u32, erase_block: u32) -> Name {
+  name = @take_next_page(erase_block, @spares[page].use, @spares[page].tag)
+  size = @geometry.page_size
+  @contents.copy_items(Int(page) * size, Int(name.page) * size, size)
+  @discard(page)
+  name
+}
+
+fn Flash.take_next_page(edit self, erase_block: u32, use: Use, tag: u64) -> Name {
+  require not @is_full(erase_block), use is not :unused
+
+  page = @first_page(erase_block) + @headers[erase_block].written
+  @headers[erase_block].written += 1
+  @headers[erase_block].live += 1
+  cycle = @spares[page].cycle + 1
+  @spares[page] = Spare { tag, cycle, use }
+  Name.at(page, cycle)
+}
+
+// Marks a page as unused. It can't be written again until its erase block has been erased.
+pub fn Flash.discard(edit self, page: u32) {
+  require @spares[page].use is not :unused
+
+  @spares[page].use = :unused
+  @headers[page / u32(@geometry.pages_per_erase_block)].live -= 1
+}
+
+// The old bytes are left in place to save time, since no name leads to an unused page.
+pub fn Flash.erase(edit self, erase_block: u32) {
+  require @is_full(erase_block), @headers[erase_block].live == 0
+
+  @headers[erase_block].erases += 1
+  @headers[erase_block].written = 0
+}
