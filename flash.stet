@@ -25,8 +25,9 @@ pub type Use = unused | named
 pub data Spare { tag: u64 = 0, cycle: u32 = 0, use: Use = :unused }
 
 // The header of an erase block. `live` is the number of its pages that are in use, which on a real
-// chip would be a row of bits that are cleared one by one.
-pub data Header { erases: u32 = 0, written: u32 = 0, live: u32 = 0 }
+// chip would be a row of bits that are cleared one by one. While it's erased, `next_erased` links
+// it to another that is, so that the device only has to remember the first of them.
+pub data Header { erases: u32 = 0, written: u32 = 0, live: u32 = 0, next_erased: u32? }
 
 pub type Flash {
   pub readonly geometry: Geometry,
@@ -35,10 +36,13 @@ pub type Flash {
   contents: List<u8>,
 }
 
+// Every erase block starts out erased, and linked to the one after it.
 pub fn Flash.new(geometry: Geometry) -> Flash {
   Flash {
     geometry,
-    headers: List.filled(geometry.erase_blocks, Header {}),
+    headers: List.filled_by(geometry.erase_blocks, at => Header {
+      next_erased: if at + 1 < geometry.erase_blocks { u32(at + 1) } else { none },
+    }),
     spares: List.filled(geometry.pages(), Spare {}),
     contents: List.filled(geometry.pages() * geometry.page_size, u8(0)),
   }
@@ -101,9 +105,8 @@ pub fn Flash.discard(edit self, page: u32) {
 }
 
 // The old bytes are left in place to save time, since no name leads to an unused page.
-pub fn Flash.erase(edit self, erase_block: u32) {
+pub fn Flash.erase(edit self, erase_block: u32, next_erased: u32?) {
   require @is_full(erase_block), @headers[erase_block].live == 0
 
-  @headers[erase_block].erases += 1
-  @headers[erase_block].written = 0
+  @headers[erase_block] = Header { erases: @headers[erase_block].erases + 1, next_erased }
 }

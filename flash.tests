@@ -23,7 +23,7 @@ test "a page gets a new name each time that it's written" {
   first = flash.write(0, :named, 0, "ab")
   flash.discard(first.page)
   flash.discard(flash.write(0, :named, 0, "cd").page)
-  flash.erase(0)
+  flash.erase(0, none)
   second = flash.write(0, :named, 0, "ef")
   expect second.page == first.page and second.cycle == flash.headers[0].erases + 1
   expect flash.holds(second) and not flash.holds(first)
