@@ -8,11 +8,18 @@ import ./name { Name }
 
 pub type Count = Int where 1 <= it < 1 << 32
 
+// One more erase than this would use up the 32 bits that a name has for its cycle.
+const max_endurance = (1 << 32) - 2
+
+// How many times each erase block can be erased.
+pub type Endurance = Int where 0 <= it <= max_endurance
+
 // The shape of a flash chip. A name has 32 bits for its page, which limits the number of pages.
 pub data Geometry {
   erase_blocks: Count,
   pages_per_erase_block: Count = 256,
   page_size: Count = 4096,
+  endurance: Endurance = max_endurance,
 } where erase_blocks * pages_per_erase_block < 1 << 32
 
 pub fn Geometry.pages(self) -> Size { @erase_blocks * @pages_per_erase_block }
@@ -62,6 +69,10 @@ pub fn Flash.is_full(self, erase_block: u32) -> Bool {
   @headers[erase_block].written == @geometry.pages_per_erase_block
 }
 
+pub fn Flash.is_worn_out(self, erase_block: u32) -> Bool {
+  @headers[erase_block].erases >= @geometry.endurance
+}
+
 pub fn Flash.first_page(self, erase_block: u32) -> u32 {
   erase_block * u32(@geometry.pages_per_erase_block)
 }
@@ -106,7 +117,7 @@ pub fn Flash.discard(edit self, page: u32) {
 
 // The old bytes are left in place to save time, since no name leads to an unused page.
 pub fn Flash.erase(edit self, erase_block: u32, next_erased: u32?) {
-  require @is_full(erase_block), @headers[erase_block].live == 0
+  require @is_full(erase_block), @headers[erase_block].live == 0, not @is_worn_out(erase_block)
 
   @headers[erase_block] = Header { erases: @headers[erase_block].erases + 1, next_erased }
 }

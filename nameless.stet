@@ -7,6 +7,8 @@ import ./device
 import ./flash
 import ./name
 
+pub type Endurance = flash.Endurance
+
 pub type Count = flash.Count
 
 pub type Device = device.Device

@@ -1,0 +1,34 @@
+import ./flash { Endurance, Geometry }
+
+// Fills one erase block of four pages for each number, and leaves that many of its pages live.
+fn flash_with(live: [Int], endurance: Endurance = 9) -> Flash {
+  var flash =
+    Flash.new(Geometry { erase_blocks: 8, pages_per_erase_block: 4, page_size: 1, endurance })
+  for erase_block, count in live {
+    for at in 0..4 {
+      name = flash.write(u32(erase_block), :named, 0, "x")
+      if at >= count { flash.discard(name.page) }
+    }
+  }
+
+  flash
+}
+
+test "with enough samples, the emptiest erase block is chosen" {
+  var chooser = Chooser.new(200)
+  expect chooser.choose(flash_with([3, 4, 1, 2])) == 2
+}
+
+test "the only one that's worth cleaning is found, even if the samples miss it" {
+  only = each(0..8)
+  flash = flash_with(List.filled_by(8, at => if at == only { 3 } else { 4 }))
+  var chooser = Chooser.new(1)
+  for _ in 0..20 { expect chooser.choose(flash) == u32(only) }
+}
+
+test "one that's all live, still being written or worn out isn't chosen" {
+  var chooser = Chooser.new(200), flash = flash_with([4, 4])
+  flash.discard(flash.write(2, :named, 0, "x").page)
+  expect chooser.choose(flash) is none
+  expect chooser.choose(flash_with([0, 1], endurance: 0)) is none
+}
