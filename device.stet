@@ -1,19 +1,50 @@
 // The device. It chooses where each block goes, and returns that place as the block's name.
 
-import ./flash { Flash, Geometry }
+import ./flash { Count, Flash, Geometry }
+import ./forwarding { Forwarding, ForwardingLimit, Notice }
 import ./name { Name }
+import ./victim { Chooser }
 
-// Why a write was refused.
-pub type WriteError = wrong_size | full
+// One erase block's worth of pages is kept for the cleaner to move blocks into. Another may be
+// tied up in the open erase block, whose freed pages can't be recovered until it's full.
+const reserved_erase_blocks = 2
+
+// The geometry leaves no room for any block, once the device has taken its reserve.
+pub data TooSmall {}
+
+pub TooSmall is Shown {
+  fn text(self) -> Text { "the flash is no larger than the device's own reserve" }
+}
+
+// Why a write was refused. After `:waiting`, acknowledge some notices and try again.
+pub type WriteError = wrong_size | full | waiting | worn_out
 
 pub WriteError is Shown {
   fn text(self) -> Text {
     match self {
       :wrong_size => "the data isn't the size of a page"
       :full => "the device has no room for another block"
+      :waiting => "cleaning is waiting for the host to acknowledge a move"
+      :worn_out => "the erase blocks that need cleaning can't be erased again"
     }
   }
 }
+
+// The notice that was acknowledged isn't the oldest one that's waiting.
+pub data NotOldest {}
+
+pub NotOldest is Shown {
+  fn text(self) -> Text { "only the oldest waiting notice can be acknowledged" }
+}
+
+// How a call of `clean` ended.
+pub type Cleaning = erased | waiting | nothing_to_clean
+
+// The pages that the host has written, the pages that cleaning has moved, and the erases.
+pub data Counts { writes: Int = 0, moves: Int = 0, erases: Int = 0 }
+
+// The erase block that's being cleaned, and the first of its pages that may still be live.
+type Victim { erase_block: u32, next_page: u32 }
 
 // Where the next page will be written. Pages go into the open erase block until it's full, and then
 // into the first of the erased ones. `room` counts the erased pages in all of them.
@@ -33,28 +64,49 @@ fn Frontier.advance(edit self, flash: Flash) -> u32 {
   erase_block
 }
 
+// Every field but `flash` is the device's memory, and only `forwarding` holds a list.
 pub type Device {
   flash: Flash,
+  forwarding: Forwarding,
   frontier: Frontier,
-  // The number of blocks that have been written and not freed.
+  chooser: Chooser,
+  victim: Victim? = none,
+
+  // The most blocks that can be stored at once, and the number that are stored now.
+  pub readonly capacity: Size,
   pub readonly used: Size = 0,
+  pub readonly counts: Counts = Counts {},
 }
 
-pub fn Device.new(geometry: Geometry) -> Device {
+// `forwarding_limit` is the most moves that can wait to be acknowledged. `samples` is the number of
+// erase blocks that the cleaner compares each time that it chooses one.
+pub fn Device.new(
+  geometry: Geometry,
+  forwarding_limit: ForwardingLimit = 1024,
+  samples: Count = 32,
+) -> Device fails TooSmall {
+  capacity = (geometry.erase_blocks - reserved_erase_blocks) * geometry.pages_per_erase_block
+  if capacity <= 0 { fail TooSmall {} }
   Device {
     flash: Flash.new(geometry),
+    forwarding: Forwarding.new(forwarding_limit),
     frontier: Frontier { open: none, first_erased: 0, room: geometry.pages() },
+    chooser: Chooser.new(samples),
+    capacity,
   }
 }
 
 pub fn Device.geometry(self) -> Geometry { @flash.geometry }
 
-// Stores one page of data, and returns its name. The tag is for the host to say which of its
-// pointers this block belongs to.
+// Stores one page of data, and returns its name. The tag comes back in each notice about the block,
+// so that the host can tell which of its pointers to repair.
+//
+// It cleans first if it has to, so even a write that fails may leave new notices.
 pub fn Device.write(edit self, tag: u64, bytes: [u8]) -> Name fails WriteError {
   if bytes.size != @flash.geometry.page_size { fail :wrong_size }
-  if @frontier.room == 0 { fail :full }
+  @make_room(1)
   @used += 1
+  @counts.writes += 1
   @flash.write(@frontier.advance(@flash), :named, tag, bytes)
 }
 
@@ -64,7 +116,8 @@ pub fn Device.read(self, name: Name) -> [u8]? { @flash.read((try @locate(name)).
 // Returns the tag that a block was written with, or none if the name is stale.
 pub fn Device.tag(self, name: Name) -> u64? { @flash.spares[(try @locate(name)).page].tag }
 
-// Gives up a block. Returns false, and changes nothing, if the name is stale.
+// Gives up a block. Returns false, and changes nothing, if the name is stale. Notices about
+// the block stay in the queue.
 pub fn Device.free(edit self, name: Name) -> Bool {
   current = @locate(name) else return false
   @flash.discard(current.page)
@@ -74,5 +127,91 @@ pub fn Device.free(edit self, name: Name) -> Bool {
 
 // Returns the name that a block has now, or none if the given name is stale.
 pub fn Device.locate(self, name: Name) -> Name? {
-  if @flash.holds(name) { name } else { none }
+  if @flash.holds(name) { return name }
+  current = @forwarding.follow(name)
+  if @flash.holds(current) { current } else { none }
+}
+
+// The number of notices that haven't been acknowledged.
+pub fn Device.pending(self) -> Size { @forwarding.size }
+
+// Returns a notice that hasn't been acknowledged, and leaves it in the queue. The oldest is at 0.
+pub fn Device.notice(self, position: Int = 0) -> Notice? { @forwarding.get(position) }
+
+// Says that the host no longer uses the notice's old name, which becomes stale. It has to be the
+// oldest notice, since an earlier name of the same block would be forwarded through this one.
+pub fn Device.acknowledge(edit self, notice: Notice) fails NotOldest {
+  if @forwarding.get(0) != notice { fail NotOldest {} }
+  @forwarding.remove_oldest()
+}
+
+// The number of pages that can be written before any cleaning is needed. It leaves out enough to
+// move the live pages of any erase block that's worth cleaning, so the cleaner can always finish.
+pub fn Device.room(self) -> Size {
+  max(@frontier.room - (@flash.geometry.pages_per_erase_block - 1), 0)
+}
+
+// Cleans until this many blocks can be written with no further cleaning, and so with no moves.
+pub fn Device.make_room(edit self, blocks: Size) fails WriteError {
+  if blocks > @capacity - @used { fail :full }
+  while @room() < blocks {
+    match @clean() {
+      :erased => {}
+      :waiting => fail :waiting
+      :nothing_to_clean => {
+        if @most_erases() < @flash.geometry.endurance {
+          panic("the reserve leaves a page to recover")
+        }
+
+        fail :worn_out
+      }
+    }
+  }
+}
+
+// Moves the live pages out of one erase block, and erases it. If the forwarding table fills up, it
+// returns `:waiting`, and the next call goes on from the same page.
+pub fn Device.clean(edit self) -> Cleaning {
+  victim = @victim else {
+    erase_block = @chooser.choose(@flash) else return :nothing_to_clean
+    Victim { erase_block, next_page: @flash.first_page(erase_block) }
+  }
+
+  end = @flash.first_page(victim.erase_block + 1)
+  for page in victim.next_page..end {
+    if not @evacuate(u32(page)) {
+      @victim = Victim { ..victim, next_page: u32(page) }
+      return :waiting
+    }
+  }
+
+  @flash.erase(victim.erase_block, @frontier.first_erased)
+  @frontier.first_erased = victim.erase_block
+  @frontier.room += @flash.geometry.pages_per_erase_block
+  @victim = none
+  @counts.erases += 1
+  :erased
+}
+
+// Moves a page if it's live. Returns false if that has to wait for room in the forwarding table.
+fn Device.evacuate(edit self, page: u32) -> Bool {
+  spare = @flash.spares[page]
+  match spare.use {
+    :unused => return true
+    :named => {
+      if @forwarding.is_full() { return false }
+      new_name = @flash.move(page, @frontier.advance(@flash))
+      @forwarding.push(Notice { tag: spare.tag, old_name: Name.at(page, spare.cycle), new_name })
+    }
+  }
+
+  @counts.moves += 1
+  true
+}
+
+// How many times the most worn erase block has been erased. It reads every header on the flash.
+pub fn Device.most_erases(self) -> Int {
+  var most = 0
+  for header in @flash.headers { most = max(most, Int(header.erases)) }
+  most
 }

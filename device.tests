@@ -1,6 +1,15 @@
-fn small_device() -> Device {
-  Device.new(Geometry { erase_blocks: 6, pages_per_erase_block: 4, page_size: 2 })
+const small = Geometry { erase_blocks: 6, pages_per_erase_block: 4, page_size: 2 }
+
+fn small_device(forwarding_limit: ForwardingLimit = 8) -> Device {
+  Device.new(small, forwarding_limit)
 }
+
+// Writes blocks that are freed at once, to give the cleaner something to recover.
+fn Device.write_garbage(edit self, count: Size) {
+  for _ in 0..count { _ = @free(@write(0, "--")) }
+}
+
+fn Device.oldest(self) -> Notice { @notice() else panic("no notice is waiting") }
 
 test "a block is read by the name that the device chose" {
   var device = small_device()
@@ -30,8 +39,92 @@ test "data of the wrong size is refused" {
   expect device.used == 0
 }
 
-test "a full device refuses a write" {
+test "a full device refuses a write until a block is freed" {
   var device = small_device()
-  for _ in 0..24 { _ = device.write(0, "ab") }
+  names = List.filled_by(device.capacity, _ => device.write(0, "ab"))
+  expect names.size == 16
   expect device.write(0, "ab") fails :full
+  expect device.free(names[0]) and device.read(device.write(0, "cd")) == "cd".bytes
+}
+
+expect Device.new(Geometry { ..small, erase_blocks: 2 }) fails TooSmall {}
+
+test "an old name works through two moves, until its own is acknowledged" {
+  var device = small_device()
+  first = device.write(7, "ab")
+  for _ in 0..2 {
+    device.write_garbage(3)
+    expect device.clean() == :erased
+  }
+
+  second = device.oldest().new_name
+  third = try device.locate(first)
+  expect device.notice(0) == Notice { tag: 7, old_name: first, new_name: second }
+  expect device.notice(1) == Notice { tag: 7, old_name: second, new_name: third }
+  expect [first, second, third].all(name => device.read(name) == "ab".bytes)
+
+  device.acknowledge(device.oldest())
+  expect device.read(first) is none and device.read(second) == "ab".bytes
+  device.acknowledge(device.oldest())
+  expect device.read(second) is none and device.read(third) == "ab".bytes
+  expect device.counts == Counts { writes: 7, moves: 2, erases: 2 }
+}
+
+test "a stale name can't read or free the block that has its page now" {
+  var device = small_device()
+  stale = device.write(1, "ab")
+  device.write_garbage(3)
+  expect device.clean() == :erased
+  device.acknowledge(device.oldest())
+  device.write_garbage(3)
+
+  other = device.write(2, "cd")
+  expect other.page == stale.page
+  expect device.read(stale) is none and not device.free(stale)
+  expect device.read(other) == "cd".bytes
+}
+
+test "freeing by an old name frees the block where it is, and keeps the notice" {
+  var device = small_device()
+  name = device.write(1, "ab")
+  device.write_garbage(3)
+  expect device.clean() == :erased and device.free(name)
+  expect device.pending() == 1 and device.read(device.oldest().new_name) is none
+}
+
+test "cleaning waits for a full table, and then goes on from where it stopped" {
+  var device = small_device(forwarding_limit: 2)
+  names = List.filled_by(3, at => device.write(u64(at), "a{at}"))
+  device.write_garbage(1)
+  expect device.clean() == :waiting and device.clean() == :waiting
+  expect device.pending() == 2 and device.counts.erases == 0
+
+  // Writes go on until only the cleaner's own room is left.
+  device.write_garbage(device.room())
+  expect device.write(0, "cd") fails :waiting
+  for at, name in names { expect device.read(name) == "a{at}".bytes }
+
+  device.acknowledge(device.oldest())
+  expect device.write(0, "cd") succeeds
+  expect device.notice(0)?.old_name == names[1] and device.notice(1)?.old_name == names[2]
+}
+
+test "a notice can't be acknowledged out of turn, or twice" {
+  var device = small_device()
+  for tag in 0..2 { _ = device.write(u64(tag), "ab") }
+  device.write_garbage(2)
+  expect device.clean() == :erased
+
+  first = device.oldest()
+  expect device.acknowledge(try device.notice(1)) fails NotOldest {}
+  device.acknowledge(first)
+  expect device.acknowledge(first) fails NotOldest {}
+  expect device.pending() == 1
+}
+
+test "worn-out flash refuses writes, and still has its data" {
+  var device = Device.new(Geometry { ..small, endurance: 2 })
+  name = device.write(0, "ab")
+  expect device.write_garbage(100) fails WriteError.worn_out
+  expect device.most_erases() == 2 and device.read(name) == "ab".bytes
 }

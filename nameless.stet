@@ -5,13 +5,21 @@ pub module
 
 import ./device
 import ./flash
+import ./forwarding
 import ./name
 
-pub type Endurance = flash.Endurance
-
-pub type Count = flash.Count
-
+// The device, and how it's set up.
 pub type Device = device.Device
 pub type Geometry = flash.Geometry
+pub type Count = flash.Count
+pub type Endurance = flash.Endurance
+pub type ForwardingLimit = forwarding.ForwardingLimit
+
+// What it tells its host.
 pub type Name = name.Name
+pub type Notice = forwarding.Notice
+pub type Cleaning = device.Cleaning
+pub type Counts = device.Counts
+pub type TooSmall = device.TooSmall
 pub type WriteError = device.WriteError
+pub type NotOldest = device.NotOldest
