@@ -1,0 +1,166 @@
+// Compares the device with a plain model of SPEC.md, which knows nothing of pages or erase blocks.
+// It has only the blocks that were written, and the names that the device has promised will work.
+
+import nameless { Device, Geometry, Name, Notice }
+import random
+
+// Its names run from the oldest that still works to the newest.
+type Block { tag: u64, bytes: List<u8>, names: List<Name>, is_freed: Bool = false }
+
+type Model {
+  limit: Int,
+  blocks: List<Block> = [],
+  notices: List<Notice> = [],
+  every_name: List<Name> = [],
+}
+
+fn Model.owner(self, name: Name) -> Size? {
+  @blocks.find_where(block => not block.is_freed and block.names.has(name))
+}
+
+fn Model.used(self) -> Int { @blocks.count(block => not block.is_freed) }
+
+fn Model.add_name(edit self, name: Name) {
+  expect not @every_name.has(name)
+  @every_name.push(name)
+}
+
+// A number picks one of the names that have been given, counting back from the newest.
+type Step = write | free(u8) | clean | make_room(u8) | acknowledge | acknowledge_all
+
+fn Model.take_step(edit self, edit device: Device, step: Step) {
+  match step {
+    :write => @write(edit device)
+    :free(pick) => if not @every_name.is_empty() {
+      name = @every_name[@every_name.size - 1 - Int(pick) % @every_name.size]
+      expect device.free(name) == (@owner(name) is not none)
+      if @owner(name) is some(owner) { @blocks[owner].is_freed = true }
+    }
+    :clean => if device.clean() == :waiting { expect device.pending() == @limit }
+    :make_room(pick) => @make_room(edit device, Int(pick) % (device.capacity + 2))
+    :acknowledge => @acknowledge(edit device)
+    :acknowledge_all => while not @notices.is_empty() { @acknowledge(edit device) }
+  }
+
+  @take_new_notices(device)
+  @compare(device)
+}
+
+fn Model.write(edit self, edit device: Device) {
+  tag = u64(@blocks.size)
+  bytes = copy u16(@blocks.size).le_bytes()[..]
+  had_room = device.room() > 0
+  name = device.write(tag, bytes) catch error {
+    expect error == if @used() == device.capacity { :full } else { :waiting }
+    if error is :waiting { expect device.pending() == @limit and not had_room }
+    return
+  }
+
+  expect @used() < device.capacity
+  if had_room { expect device.pending() == @notices.size }
+  @add_name(name)
+  @blocks.push(Block { tag, bytes, names: [name] })
+}
+
+fn Model.make_room(self, edit device: Device, blocks: Size) {
+  device.make_room(blocks) catch error {
+    expect error == if @used() + blocks > device.capacity { :full } else { :waiting }
+    if error is :waiting { expect device.pending() == @limit }
+    return
+  }
+
+  expect device.room() >= blocks
+}
+
+fn Model.acknowledge(edit self, edit device: Device) {
+  notice = @notices.first() else return
+  device.acknowledge(notice)
+  @blocks[Int(notice.tag)].names.retain(name => name != notice.old_name)
+  @notices.remove(0)
+}
+
+// Each new notice has to move a live block from its newest name to one that was never used.
+fn Model.take_new_notices(edit self, device: Device) {
+  for position in @notices.size..device.pending() {
+    notice = device.notice(position) else panic("pending counts the notices")
+    edit block = @blocks[Int(notice.tag)]
+    expect not block.is_freed and block.names.last() == notice.old_name
+    block.names.push(notice.new_name)
+    @add_name(notice.new_name)
+    @notices.push(notice)
+  }
+}
+
+fn Model.compare(self, device: Device) {
+  expect device.used == @used()
+  expect device.pending() == @notices.size and device.pending() <= @limit
+  for position, notice in @notices { expect device.notice(position) == notice }
+
+  var working = Set<Name>()
+  for block in @blocks {
+    if block.is_freed { continue }
+    for name in block.names {
+      expect device.read(name) == block.bytes[..] and device.tag(name) == block.tag
+      expect device.locate(name) == block.names.last()
+      working.add(name)
+    }
+  }
+
+  for name in @every_name { expect working.has(name) or device.read(name) is none }
+}
+
+type Small = Int where 1 <= it <= 5
+data Shape { extra_erase_blocks: Small, pages_per_erase_block: Small, limit: Small, samples: Small }
+
+fn Shape.device(self) -> Device {
+  geometry = Geometry {
+    erase_blocks: 2 + @extra_erase_blocks,
+    pages_per_erase_block: @pages_per_erase_block,
+    page_size: 2,
+  }
+
+  Device.new(geometry, @limit, @samples)
+}
+
+test "the device agrees with the model" (shape: Shape, steps: List<Step>) {
+  var device = shape.device(), model = Model { limit: shape.limit }
+  for step in steps { model.take_step(edit device, step) }
+}
+
+// Generated lists are too short to reuse a page many times, so this makes longer ones.
+test "it still agrees after the flash has been written many times over" (shape: Shape, seed: u32) {
+  var device = shape.device(), model = Model { limit: shape.limit }, rng = random.new(seed)
+  for _ in 0..400 {
+    step: Step = match rng.below(20) {
+      0..=7 => :write
+      8..=14 => :free(u8(rng.below(12)))
+      15 => :clean
+      16 => :make_room(u8(rng.below(256)))
+      17 | 18 => :acknowledge
+      else => :acknowledge_all
+    }
+
+    model.take_step(edit device, step)
+  }
+}
+
+test "a host that acknowledges can always replace a block on a full device" (
+  shape: Shape,
+  seed: u32,
+) {
+  var device = shape.device(), rng = random.new(seed)
+  var names = List.filled_by(device.capacity, at => device.write(u64(at), "ab"))
+  for _ in 0..100 {
+    at = rng.below(names.size)
+    expect device.free(names[at])
+    while device.room() == 0 {
+      expect device.clean() != :nothing_to_clean
+      while device.notice() is some(notice) {
+        names[Int(notice.tag)] = notice.new_name
+        device.acknowledge(notice)
+      }
+    }
+
+    names[at] = device.write(u64(at), "ab")
+  }
+}
