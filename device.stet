@@ -9,6 +9,12 @@ import ./victim { Chooser }
 // tied up in the open erase block, whose freed pages can't be recovered until it's full.
 const reserved_erase_blocks = 2
 
+const root_count = 4
+
+// One of the few addresses that the host chooses, so that it has somewhere to start from. The
+// device follows a root's moves itself, and sends no notice of them.
+pub type Root = Int where 0 <= it < root_count
+
 // The geometry leaves no room for any block, once the device has taken its reserve.
 pub data TooSmall {}
 
@@ -71,8 +77,10 @@ pub type Device {
   frontier: Frontier,
   chooser: Chooser,
   victim: Victim? = none,
+  root_pages: [u32?; root_count] = [none; root_count],
 
-  // The most blocks that can be stored at once, and the number that are stored now.
+  // The most blocks that can be stored at once, apart from roots, and the number that are stored
+  // now.
   pub readonly capacity: Size,
   pub readonly used: Size = 0,
   pub readonly counts: Counts = Counts {},
@@ -85,7 +93,8 @@ pub fn Device.new(
   forwarding_limit: ForwardingLimit = 1024,
   samples: Count = 32,
 ) -> Device fails TooSmall {
-  capacity = (geometry.erase_blocks - reserved_erase_blocks) * geometry.pages_per_erase_block
+  reserve = reserved_erase_blocks * geometry.pages_per_erase_block + root_count
+  capacity = geometry.pages() - reserve
   if capacity <= 0 { fail TooSmall {} }
   Device {
     flash: Flash.new(geometry),
@@ -132,6 +141,22 @@ pub fn Device.locate(self, name: Name) -> Name? {
   if @flash.holds(current) { current } else { none }
 }
 
+// Stores one page of data in a root. If it fails, the root keeps what it had.
+pub fn Device.write_root(edit self, root: Root, bytes: [u8]) fails WriteError {
+  if bytes.size != @flash.geometry.page_size { fail :wrong_size }
+  @clean_until(1)
+  @clear_root(root)
+  @counts.writes += 1
+  @root_pages[root] = @flash.write(@frontier.advance(@flash), :root, u64(root), bytes).page
+}
+
+// Returns none if the root is empty.
+pub fn Device.read_root(self, root: Root) -> [u8]? { @flash.read(try @root_pages[root]) }
+
+pub fn Device.clear_root(edit self, root: Root) {
+  if @root_pages[root].take() is some(page) { @flash.discard(page) }
+}
+
 // The number of notices that haven't been acknowledged.
 pub fn Device.pending(self) -> Size { @forwarding.size }
 
@@ -154,6 +179,10 @@ pub fn Device.room(self) -> Size {
 // Cleans until this many blocks can be written with no further cleaning, and so with no moves.
 pub fn Device.make_room(edit self, blocks: Size) fails WriteError {
   if blocks > @capacity - @used { fail :full }
+  @clean_until(blocks)
+}
+
+fn Device.clean_until(edit self, blocks: Size) fails WriteError {
   while @room() < blocks {
     match @clean() {
       :erased => {}
@@ -198,6 +227,7 @@ fn Device.evacuate(edit self, page: u32) -> Bool {
   spare = @flash.spares[page]
   match spare.use {
     :unused => return true
+    :root => @root_pages[Int(spare.tag)] = @flash.move(page, @frontier.advance(@flash)).page
     :named => {
       if @forwarding.is_full() { return false }
       new_name = @flash.move(page, @frontier.advance(@flash))

@@ -42,12 +42,13 @@ test "data of the wrong size is refused" {
 test "a full device refuses a write until a block is freed" {
   var device = small_device()
   names = List.filled_by(device.capacity, _ => device.write(0, "ab"))
-  expect names.size == 16
+  expect names.size == 12
   expect device.write(0, "ab") fails :full
   expect device.free(names[0]) and device.read(device.write(0, "cd")) == "cd".bytes
 }
 
-expect Device.new(Geometry { ..small, erase_blocks: 2 }) fails TooSmall {}
+expect Device.new(Geometry { ..small, erase_blocks: 3 }) fails TooSmall {}
+expect Device.new(Geometry { ..small, erase_blocks: 7, pages_per_erase_block: 1 }).capacity == 1
 
 test "an old name works through two moves, until its own is acknowledged" {
   var device = small_device()
@@ -120,6 +121,33 @@ test "a notice can't be acknowledged out of turn, or twice" {
   device.acknowledge(first)
   expect device.acknowledge(first) fails NotOldest {}
   expect device.pending() == 1
+}
+
+test "a root is moved with no notice, even while the table is full" {
+  var device = small_device(forwarding_limit: 1)
+  _ = device.write(0, "ab")
+  device.write_root(3, "cd")
+  device.write_garbage(2)
+  expect device.clean() == :erased and device.counts.moves == 2 and device.pending() == 1
+  expect device.read_root(3) == "cd".bytes and device.read_root(0) is none
+}
+
+test "a made-up name can't reach a root" {
+  var device = small_device()
+  device.write_root(0, "ab")
+  guess = Name.at(try device.root_pages[0], 1)
+  expect device.read(guess) is none and not device.free(guess)
+}
+
+test "every root can be replaced on a full device" {
+  var device = small_device(forwarding_limit: 1000)
+  for _ in 0..device.capacity { _ = device.write(0, "ab") }
+  for round in 0..10 {
+    for root in 0..root_count { device.write_root(root, "{round}{root}") }
+  }
+
+  expect device.write_root(0, "a") fails :wrong_size
+  for root in 0..root_count { expect device.read_root(root) == "9{root}".bytes }
 }
 
 test "worn-out flash refuses writes, and still has its data" {

@@ -24,8 +24,9 @@ pub data Geometry {
 
 pub fn Geometry.pages(self) -> Size { @erase_blocks * @pages_per_erase_block }
 
-// What a page is being used for. It's unused if it's erased, or if its contents were discarded.
-pub type Use = unused | named
+// What a page is being used for. It's unused if it's erased, or if its contents were discarded. No
+// name leads to a root's page.
+pub type Use = unused | named | root
 
 // The spare bytes beside a page's data. The tag is the writer's, and the cycle counts the times
 // that the page has been written, which a real chip would take from its erase block's header.

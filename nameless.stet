@@ -10,6 +10,7 @@ import ./name
 
 // The device, and how it's set up.
 pub type Device = device.Device
+pub type Root = device.Root
 pub type Geometry = flash.Geometry
 pub type Count = flash.Count
 pub type Endurance = flash.Endurance

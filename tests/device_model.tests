@@ -1,7 +1,7 @@
 // Compares the device with a plain model of SPEC.md, which knows nothing of pages or erase blocks.
 // It has only the blocks that were written, and the names that the device has promised will work.
 
-import nameless { Device, Geometry, Name, Notice }
+import nameless { Device, Geometry, Name, Notice, Root }
 import random
 
 // Its names run from the oldest that still works to the newest.
@@ -12,6 +12,7 @@ type Model {
   blocks: List<Block> = [],
   notices: List<Notice> = [],
   every_name: List<Name> = [],
+  roots: Map<Int, List<u8>> = Map(),
 }
 
 fn Model.owner(self, name: Name) -> Size? {
@@ -26,7 +27,15 @@ fn Model.add_name(edit self, name: Name) {
 }
 
 // A number picks one of the names that have been given, counting back from the newest.
-type Step = write | free(u8) | clean | make_room(u8) | acknowledge | acknowledge_all
+type Step =
+  | write
+  | free(u8)
+  | write_root(Root, u16)
+  | clear_root(Root)
+  | clean
+  | make_room(u8)
+  | acknowledge
+  | acknowledge_all
 
 fn Model.take_step(edit self, edit device: Device, step: Step) {
   match step {
@@ -35,6 +44,11 @@ fn Model.take_step(edit self, edit device: Device, step: Step) {
       name = @every_name[@every_name.size - 1 - Int(pick) % @every_name.size]
       expect device.free(name) == (@owner(name) is not none)
       if @owner(name) is some(owner) { @blocks[owner].is_freed = true }
+    }
+    :write_root(root, value) => @write_root(edit device, root, value.le_bytes())
+    :clear_root(root) => {
+      device.clear_root(root)
+      _ = @roots.swap_remove(root)
     }
     :clean => if device.clean() == :waiting { expect device.pending() == @limit }
     :make_room(pick) => @make_room(edit device, Int(pick) % (device.capacity + 2))
@@ -60,6 +74,15 @@ fn Model.write(edit self, edit device: Device) {
   if had_room { expect device.pending() == @notices.size }
   @add_name(name)
   @blocks.push(Block { tag, bytes, names: [name] })
+}
+
+fn Model.write_root(edit self, edit device: Device, root: Root, bytes: [u8]) {
+  device.write_root(root, bytes) catch error {
+    expect error == :waiting and device.pending() == @limit
+    return
+  }
+
+  @roots[root] = bytes
 }
 
 fn Model.make_room(self, edit device: Device, blocks: Size) {
@@ -95,6 +118,9 @@ fn Model.compare(self, device: Device) {
   expect device.used == @used()
   expect device.pending() == @notices.size and device.pending() <= @limit
   for position, notice in @notices { expect device.notice(position) == notice }
+  for root in 0..4 {
+    expect device.read_root(root).map(bytes => copy bytes) == @roots.get(root)
+  }
 
   var working = Set<Name>()
   for block in @blocks {
@@ -112,9 +138,10 @@ fn Model.compare(self, device: Device) {
 type Small = Int where 1 <= it <= 5
 data Shape { extra_erase_blocks: Small, pages_per_erase_block: Small, limit: Small, samples: Small }
 
+// The smallest of these is the smallest flash that holds the reserve and the four roots.
 fn Shape.device(self) -> Device {
   geometry = Geometry {
-    erase_blocks: 2 + @extra_erase_blocks,
+    erase_blocks: 2 + 4 / @pages_per_erase_block + @extra_erase_blocks,
     pages_per_erase_block: @pages_per_erase_block,
     page_size: 2,
   }
@@ -131,12 +158,14 @@ test "the device agrees with the model" (shape: Shape, steps: List<Step>) {
 test "it still agrees after the flash has been written many times over" (shape: Shape, seed: u32) {
   var device = shape.device(), model = Model { limit: shape.limit }, rng = random.new(seed)
   for _ in 0..400 {
-    step: Step = match rng.below(20) {
+    step: Step = match rng.below(23) {
       0..=7 => :write
       8..=14 => :free(u8(rng.below(12)))
       15 => :clean
       16 => :make_room(u8(rng.below(256)))
       17 | 18 => :acknowledge
+      19 | 20 => :write_root(rng.below(4), u16(rng.below(1000)))
+      21 => :clear_root(rng.below(4))
       else => :acknowledge_all
     }
 
