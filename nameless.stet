@@ -7,6 +7,7 @@ import ./device
 import ./flash
 import ./forwarding
 import ./name
+import ./volume
 
 // The device, and how it's set up.
 pub type Device = device.Device
@@ -24,3 +25,7 @@ pub type Counts = device.Counts
 pub type TooSmall = device.TooSmall
 pub type WriteError = device.WriteError
 pub type NotOldest = device.NotOldest
+
+// The host layer.
+pub type Volume = volume.Volume
+pub type VolumeError = volume.VolumeError
