@@ -1,20 +1,37 @@
 // The host layer. It makes a device look like an ordinary disk of numbered blocks, by keeping the
 // map from each number to its name, and repairing that map from the device's notices.
+//
+// Closing a volume saves the map on the device. All its numbers are little-endian:
+// - Root 0 has `magic`, the volume's size in 32 bits, and the name of the map's first page.
+// - Each page of the map has the name of the next page, and then as many blocks' names as fit.
 
-import ./device { Cleaning, Device, WriteError }
+import ./device { Cleaning, Device, Root, WriteError }
 import ./name { Name }
 
 // No write is ever given this name.
 const unwritten = Name.at(0, 0)
 
-// Why a volume couldn't be put on a device.
-pub type VolumeError = too_large | in_use
+const map_root: Root = 0
+const magic = "nmls"
+const name_size = 8
+
+// This is what the root needs, and what a page of the map needs to hold one block's name.
+const min_page_size = 16
+
+// The tag of the map's own pages, which is no block's number.
+const map_tag = u64.max_value()
+
+// Why a volume couldn't be made or opened.
+pub type VolumeError = small_pages | too_large | in_use | no_volume | damaged
 
 pub VolumeError is Shown {
   fn text(self) -> Text {
     match self {
+      :small_pages => "a volume needs pages of at least {min_page_size} bytes"
       :too_large => "the volume doesn't fit on the device"
       :in_use => "the device has data that isn't the volume's"
+      :no_volume => "the device has no closed volume"
+      :damaged => "the saved map leads to a block that's no longer there"
     }
   }
 }
@@ -23,13 +40,20 @@ pub VolumeError is Shown {
 // its number.
 pub type Volume { pub readonly device: Device, names: List<Name> }
 
-// The most blocks that a volume on this device can have. A block's new data is written before its
-// old data is freed, which takes one more.
-pub fn Volume.max_size(device: Device) -> Size { device.capacity - 1 }
+// The most blocks that a volume on this device can have. It leaves room to save the map and its
+// root, which is also room to write a block's new data before its old data is freed.
+pub fn Volume.max_size(device: Device) -> Size {
+  if device.geometry().page_size < min_page_size { return 0 }
+  pages = device.capacity - 1
+  pages - pages.ceil_div(names_per_page(device) + 1)
+}
+
+fn names_per_page(device: Device) -> Int { device.geometry().page_size / name_size - 1 }
 
 pub fn Volume.new(take device: Device, size: Size) -> Volume fails VolumeError {
+  if device.geometry().page_size < min_page_size { fail :small_pages }
   if size > Volume.max_size(device) { fail :too_large }
-  if device.used > 0 { fail :in_use }
+  if device.used > 0 or device.read_root(map_root) is not none { fail :in_use }
   Volume { device, names: List.filled(size, unwritten) }
 }
 
@@ -86,3 +110,74 @@ pub fn Volume.repair(edit self) {
 // Has the device clean one erase block, as it might when idle. It doesn't repair the map, so it may
 // return `:waiting`.
 pub fn Volume.clean(edit self) -> Cleaning { @device.clean() }
+
+// Saves the map on the device, and gives the device back. It fails only with `:worn_out`.
+//
+// The device may go on cleaning. As long as nobody acknowledges its notices, the saved names keep
+// working, and `open` will find everything.
+pub fn Volume.close(take self) -> Device fails WriteError {
+  per_page = names_per_page(@device)
+  map_pages = @names.size.ceil_div(per_page)
+
+  // All the cleaning comes first, because a repair couldn't reach names that were already saved.
+  loop {
+    @device.make_room(map_pages + 1) catch :waiting {
+      @repair()
+      continue
+    }
+
+    break
+  }
+
+  @repair()
+
+  // The last page is written first, since a page has no name until it's been written.
+  var page = List.filled(@device.geometry().page_size, u8(0)), next = unwritten
+  for index in reverse 0..map_pages {
+    page.fill(0)
+    page.store_le64(0, next.bits())
+    for at, name in @names[index * per_page..].first_items(per_page) {
+      page.store_le64((at + 1) * name_size, name.bits())
+    }
+
+    next = @device.write(map_tag, page)
+  }
+
+  page.fill(0)
+  page[..magic.size].copy_from(magic)
+  page.store_le32(4, u32(@names.size))
+  page.store_le64(8, next.bits())
+  @device.write_root(map_root, page)
+  @device
+}
+
+// Finds a closed volume from its root, and takes its map back into memory.
+pub fn Volume.open(take device: Device) -> Volume fails VolumeError {
+  root = device.read_root(map_root) else fail :no_volume
+  if root.size < min_page_size or not root.starts_with(magic) { fail :no_volume }
+  size = Int(root.load_le32(4))
+  if size > Volume.max_size(device) { fail :damaged }
+
+  var next = Name.from_bits(root.load_le64(8)), names = List<Name>(), stored = 0
+  names.reserve(size)
+  while names.size < size {
+    page_name = next
+    page = device.read(page_name) else fail :damaged
+    next = Name.from_bits(page.load_le64(0))
+    for at in 0..min(names_per_page(device), size - names.size) {
+      name = Name.from_bits(page.load_le64((at + 1) * name_size))
+      if name != unwritten {
+        if device.tag(name) != u64(names.size) { fail :damaged }
+        stored += 1
+      }
+
+      names.push(name)
+    }
+
+    _ = device.free(page_name)
+  }
+
+  if device.used != stored { fail :in_use }
+  device.clear_root(map_root)
+  Volume { device, names }
+}

@@ -18,6 +18,8 @@ test "a block reads as its last write, until it's trimmed" {
 test "a volume has to fit, on a device that nobody else is using" {
   var device = Device.new(small)
   expect Volume.new(device, Volume.max_size(device) + 1) fails :too_large
+  expect Volume.new(Device.new(Geometry { ..small, page_size: 15 }), 0) fails :small_pages
+  expect Volume.new(Volume.new(device, 0).close(), 1) fails :in_use
   _ = device.write(0, page_of(1))
   expect Volume.new(device, 1) fails :in_use
 }
@@ -40,6 +42,64 @@ test "a write that fails leaves the block as it was" {
   expect volume.read(0) == page_of(1)[..]
 }
 
+// Its first erase block has two live blocks and two freed pages.
+fn closed_volume() -> Device {
+  var volume = Volume.new(Device.new(small), 3)
+  for block in [0, 1, 1, 1] { volume.write(block, page_of(u64(block))) }
+  volume.close()
+}
+
+test "a volume is found again after the device has cleaned without it" {
+  var device = closed_volume()
+  expect device.clean() == :erased and device.pending() == 2
+  volume = Volume.open(device)
+  expect volume.size() == 3 and volume.read(2) is none
+  expect volume.read(0) == page_of(0)[..] and volume.read(1) == page_of(1)[..]
+  expect Volume.open(volume.device) fails :no_volume
+}
+
+test "a volume isn't opened if someone else acknowledged its moves" {
+  var device = closed_volume()
+  expect device.clean() == :erased
+  device.acknowledge(try device.notice())
+  expect Volume.open(device) fails :damaged
+}
+
+test "a volume isn't opened beside someone else's blocks" {
+  var device = closed_volume()
+  _ = device.write(2, page_of(2))
+  expect Volume.open(device) fails :in_use
+}
+
+test "a root that the volume didn't write is refused" (size: u32, first: u64) {
+  var device = Device.new(small)
+  expect Volume.open(device) fails :no_volume
+  device.write_root(map_root, page_of(0))
+  expect Volume.open(device) fails :no_volume
+
+  if size == 0 { return }
+  device.write_root(map_root, concat([magic, size.le_bytes(), first.le_bytes()]))
+  expect Volume.open(device) fails :damaged
+}
+
+type PageSize = Int where min_page_size <= it <= 100
+
+test "the largest volume can be closed when it's full" (page_size: PageSize) {
+  device = Device.new(Geometry { ..small, page_size }, forwarding_limit: 1)
+  size = Volume.max_size(device)
+  var volume = Volume.new(device, size)
+  for round in 0..4 {
+    for block in 0..size {
+      volume.write(block, List.filled(page_size, u8(round + block)))
+    }
+
+    volume = Volume.open(volume.close())
+    for block in 0..size {
+      expect volume.read(block) == List.filled(page_size, u8(round + block))[..]
+    }
+  }
+}
+
 type Small = Int where 1 <= it <= 6
 
 test "the largest volume acts like a plain array" (pages: Small, limit: Small, seed: u32) {
@@ -56,6 +116,11 @@ test "the largest volume acts like a plain array" (pages: Small, limit: Small, s
       }
       1 => volume.repair()
       2 | 3 => _ = volume.clean()
+      4 => {
+        var closed = volume.close()
+        for _ in 0..rng.below(4) { _ = closed.clean() }
+        volume = Volume.open(closed)
+      }
       else => {
         volume.write(block, page_of(u64(step)))
         model[block] = u64(step)
