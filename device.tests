@@ -1,3 +1,5 @@
+import bytes
+
 const small = Geometry { erase_blocks: 6, pages_per_erase_block: 4, page_size: 2 }
 
 fn small_device(forwarding_limit: ForwardingLimit = 8) -> Device {
@@ -155,4 +157,23 @@ test "worn-out flash refuses writes, and still has its data" {
   name = device.write(0, "ab")
   expect device.write_garbage(100) fails WriteError.worn_out
   expect device.most_erases() == 2 and device.read(name) == "ab".bytes
+}
+
+// All that a device holds, apart from its flash.
+fn Device.memory(self) -> Int? {
+  (try bytes.memory_size(self)) - (try bytes.memory_size(@flash))
+}
+
+test "the device's memory is the same for a thousand times the flash, and after use" {
+  memory = try Device.new(small).memory()
+  var large = Device.new(Geometry { ..small, erase_blocks: 600, pages_per_erase_block: 40 })
+  expect memory < 50_000 and large.memory() == memory
+
+  for _ in 0..500 {
+    _ = large.write(0, "ab")
+    large.write_garbage(1)
+  }
+
+  while large.clean() is :erased {}
+  expect large.pending() > 0 and large.memory() == memory
 }
