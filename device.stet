@@ -1,7 +1,9 @@
 // The device. It chooses where each block goes, and returns that place as the block's name.
 
+part proofs/device
+
 import ./flash { Count, Flash, Geometry }
-import ./forwarding { Forwarding, ForwardingLimit, Notice }
+import ./forwarding { Forwarding, ForwardingLimit, Notice, forwarded }
 import ./name { Name }
 import ./victim { Chooser }
 
@@ -85,6 +87,8 @@ pub type Device {
   pub readonly used: Size = 0,
   pub readonly counts: Counts = Counts {},
 }
+  claim forwards_only_old_names(@notices(), @flash)
+  claim roots_match_flash(@root_pages, @flash)
 
 // `forwarding_limit` is the most moves that can wait to be acknowledged. `samples` is the number of
 // erase blocks that the cleaner compares each time that it chooses one.
@@ -93,6 +97,14 @@ pub fn Device.new(
   forwarding_limit: ForwardingLimit = 1024,
   samples: Count = 32,
 ) -> Device fails TooSmall {
+  claim if succeeds {
+    result.notices().size == 0 and result.forwarding_limit() == forwarding_limit
+  }
+
+  claim if succeeds {
+    every name: Name { result.block(name) is none }
+  }
+
   reserve = reserved_erase_blocks * geometry.pages_per_erase_block + root_count
   capacity = geometry.pages() - reserve
   if capacity <= 0 { fail TooSmall {} }
@@ -112,6 +124,18 @@ pub fn Device.geometry(self) -> Geometry { @flash.geometry }
 //
 // It cleans first if it has to, so even a write that fails may leave new notices.
 pub fn Device.write(edit self, tag: u64, bytes: [u8]) -> Name fails WriteError {
+  claim never allocates
+  claim if succeeds {
+    @block(result) is some(block) and block.tag == tag and block.bytes == bytes
+  }
+
+  claim if bytes.size == @geometry().page_size and old @used < @capacity and old @room() > 0 {
+    succeeds
+  }
+
+  claim if succeeds { @has_given(result) and not (old self).has_given(result) }
+  claim @keeps_blocks(old self) and @keeps_notices(old self) and @keeps_roots(old self)
+
   if bytes.size != @flash.geometry.page_size { fail :wrong_size }
   @make_room(1)
   @used += 1
@@ -120,14 +144,43 @@ pub fn Device.write(edit self, tag: u64, bytes: [u8]) -> Name fails WriteError {
 }
 
 // Returns a block's data without copying it, or none if the name is stale.
-pub fn Device.read(self, name: Name) -> [u8]? { @flash.read((try @locate(name)).page) }
+pub fn Device.read(self, name: Name) -> [u8]? {
+  claim never allocates
+  claim if @block(name) is some(block) {
+    result is some(bytes) and bytes == block.bytes
+  } else {
+    result is none
+  }
+
+  @flash.read((try @locate(name)).page)
+}
 
 // Returns the tag that a block was written with, or none if the name is stale.
-pub fn Device.tag(self, name: Name) -> u64? { @flash.spares[(try @locate(name)).page].tag }
+pub fn Device.tag(self, name: Name) -> u64? {
+  claim if @block(name) is some(block) { result == block.tag } else { result is none }
+
+  @flash.spares[(try @locate(name)).page].tag
+}
 
 // Gives up a block. Returns false, and changes nothing, if the name is stale. Notices about
 // the block stay in the queue.
 pub fn Device.free(edit self, name: Name) -> Bool {
+  claim never allocates
+  claim result == ((old self).block(name) is not none)
+  claim result or identical(self, old self)
+
+  // All of this block's names become stale, and no others do.
+  claim every other: Name {
+    if (old self).destination(other) == (old self).destination(name) {
+      @block(other) is none
+    } else {
+      @block(other) == (old self).block(other)
+    }
+  }
+
+  claim @notices() == (old self).notices() and @forwarding_limit() == (old self).forwarding_limit()
+  claim @keeps_names(old self) and @keeps_roots(old self)
+
   current = @locate(name) else return false
   @flash.discard(current.page)
   @used -= 1
@@ -136,6 +189,8 @@ pub fn Device.free(edit self, name: Name) -> Bool {
 
 // Returns the name that a block has now, or none if the given name is stale.
 pub fn Device.locate(self, name: Name) -> Name? {
+  claim result == if @block(name) is none { none } else { some(@destination(name)) }
+
   if @flash.holds(name) { return name }
   current = @forwarding.follow(name)
   if @flash.holds(current) { current } else { none }
@@ -143,6 +198,14 @@ pub fn Device.locate(self, name: Name) -> Name? {
 
 // Stores one page of data in a root. If it fails, the root keeps what it had.
 pub fn Device.write_root(edit self, root: Root, bytes: [u8]) fails WriteError {
+  claim never allocates
+  claim if succeeds { @root(root) is some(stored) and stored == bytes }
+  claim every other in 0..root_count {
+    (succeeds and other == root) or @root(other) == (old self).root(other)
+  }
+
+  claim @keeps_blocks(old self) and @keeps_notices(old self)
+
   if bytes.size != @flash.geometry.page_size { fail :wrong_size }
   @clean_until(1)
   @clear_root(root)
@@ -151,23 +214,58 @@ pub fn Device.write_root(edit self, root: Root, bytes: [u8]) fails WriteError {
 }
 
 // Returns none if the root is empty.
-pub fn Device.read_root(self, root: Root) -> [u8]? { @flash.read(try @root_pages[root]) }
+pub fn Device.read_root(self, root: Root) -> [u8]? {
+  claim result == @root(root)
+
+  @flash.read(try @root_pages[root])
+}
 
 pub fn Device.clear_root(edit self, root: Root) {
+  claim never allocates
+  claim @root(root) is none
+  claim every other in 0..root_count { other == root or @root(other) == (old self).root(other) }
+  claim @keeps_blocks(old self) and @keeps_notices(old self)
+
   if @root_pages[root].take() is some(page) { @flash.discard(page) }
 }
 
 // The number of notices that haven't been acknowledged.
-pub fn Device.pending(self) -> Size { @forwarding.size }
+pub fn Device.pending(self) -> Size {
+  claim result == @notices().size and result <= @forwarding_limit()
+
+  @forwarding.size
+}
 
 // Returns a notice that hasn't been acknowledged, and leaves it in the queue. The oldest is at 0.
-pub fn Device.notice(self, position: Int = 0) -> Notice? { @forwarding.get(position) }
+pub fn Device.notice(self, position: Int = 0) -> Notice? {
+  claim result == @notices().get(position)
+
+  @forwarding.get(position)
+}
 
 // Says that the host no longer uses the notice's old name, which becomes stale. It has to be the
 // oldest notice, since an earlier name of the same block would be forwarded through this one.
 pub fn Device.acknowledge(edit self, notice: Notice) fails NotOldest {
+  claim never allocates
+  claim succeeds == ((old self).notices().first() == notice)
+  claim if succeeds { @notices() == (old self).notices()[1..] } else { identical(self, old self) }
+  claim @forwarding_limit() == (old self).forwarding_limit()
+
+  // The old name becomes stale, and no other name is affected.
+  claim if succeeds { @block(notice.old_name) is none }
+  claim every other: Name {
+    other == notice.old_name or @block(other) == (old self).block(other)
+  }
+
+  claim @keeps_names(old self) and @keeps_roots(old self)
+
   if @forwarding.get(0) != notice { fail NotOldest {} }
   @forwarding.remove_oldest()
+  prove every other: Name {
+    other == notice.old_name or @destination(other) == (old self).destination(other)
+  } by {
+    oldest_only_forwards_its_own((old self).notices(), other)
+  }
 }
 
 // The number of pages that can be written before any cleaning is needed. It leaves out enough to
@@ -178,12 +276,23 @@ pub fn Device.room(self) -> Size {
 
 // Cleans until this many blocks can be written with no further cleaning, and so with no moves.
 pub fn Device.make_room(edit self, blocks: Size) fails WriteError {
+  claim never allocates
+  claim if succeeds { @room() >= blocks }
+  claim @keeps_blocks(old self) and @keeps_notices(old self) and @keeps_roots(old self)
+
   if blocks > @capacity - @used { fail :full }
   @clean_until(blocks)
 }
 
 fn Device.clean_until(edit self, blocks: Size) fails WriteError {
+  claim if succeeds { @room() >= blocks }
+  claim if old @room() >= blocks { succeeds }
+  claim @keeps_blocks(old self) and @keeps_notices(old self) and @keeps_roots(old self)
+
   while @room() < blocks {
+    invariant @keeps_blocks(old self) and @keeps_notices(old self) and @keeps_roots(old self)
+    invariant old @room() < blocks or @room() >= blocks
+
     match @clean() {
       :erased => {}
       :waiting => fail :waiting
@@ -201,6 +310,10 @@ fn Device.clean_until(edit self, blocks: Size) fails WriteError {
 // Moves the live pages out of one erase block, and erases it. If the forwarding table fills up, it
 // returns `:waiting`, and the next call goes on from the same page.
 pub fn Device.clean(edit self) -> Cleaning {
+  claim never allocates
+  claim @keeps_blocks(old self) and @keeps_notices(old self) and @keeps_roots(old self)
+  claim if result is :waiting { @notices().size == @forwarding_limit() }
+
   victim = @victim else {
     erase_block = @chooser.choose(@flash) else return :nothing_to_clean
     Victim { erase_block, next_page: @flash.first_page(erase_block) }
@@ -208,6 +321,8 @@ pub fn Device.clean(edit self) -> Cleaning {
 
   end = @flash.first_page(victim.erase_block + 1)
   for page in victim.next_page..end {
+    invariant @keeps_blocks(old self) and @keeps_notices(old self) and @keeps_roots(old self)
+
     if not @evacuate(u32(page)) {
       @victim = Victim { ..victim, next_page: u32(page) }
       return :waiting
@@ -224,6 +339,9 @@ pub fn Device.clean(edit self) -> Cleaning {
 
 // Moves a page if it's live. Returns false if that has to wait for room in the forwarding table.
 fn Device.evacuate(edit self, page: u32) -> Bool {
+  claim @keeps_blocks(old self) and @keeps_notices(old self) and @keeps_roots(old self)
+  claim result or @notices().size == @forwarding_limit()
+
   spare = @flash.spares[page]
   match spare.use {
     :unused => return true
@@ -244,4 +362,60 @@ pub fn Device.most_erases(self) -> Int {
   var most = 0
   for header in @flash.headers { most = max(most, Int(header.erases)) }
   most
+}
+
+// The claims above are written in terms of these definitions, which are never compiled.
+
+pub spec data Block { tag: u64, bytes: List<u8> }
+
+// The notices that haven't been acknowledged, oldest first.
+pub spec fn Device.notices(self) -> [Notice] { @forwarding.notices() }
+
+pub spec fn Device.forwarding_limit(self) -> Int { @forwarding.limit() }
+
+// Where a name leads, after all the moves that the host has yet to acknowledge.
+pub spec fn Device.destination(self, name: Name) -> Name { forwarded(@notices(), name) }
+
+// The block that a name refers to, if any.
+pub spec fn Device.block(self, name: Name) -> Block? {
+  claim result is none or @has_given(name)
+
+  place = @destination(name)
+  if place.page < @flash.spares.size and @flash.holds(place) {
+    Block { tag: @flash.spares[place.page].tag, bytes: @flash.bytes_at(place.page) }
+  } else {
+    none
+  }
+}
+
+pub spec fn Device.root(self, root: Int) -> [u8]? {
+  if @root_pages.get(root) is some(some(page)) { @flash.bytes_at(page) } else { none }
+}
+
+// Whether the device is past giving out this name. That's so of every name that has ever worked.
+pub spec fn Device.has_given(self, name: Name) -> Bool { @flash.has_given(name) }
+
+// No name can be given out a second time.
+pub spec fn Device.keeps_names(self, before: Device) -> Bool {
+  every name: Name {
+    if before.has_given(name) { @has_given(name) }
+  }
+}
+
+// Each name that worked still has the same block, and each one that was stale is still stale.
+pub spec fn Device.keeps_blocks(self, before: Device) -> Bool {
+  every name: Name {
+    if before.has_given(name) { @has_given(name) and @block(name) == before.block(name) }
+  }
+}
+
+// Notices have only been added, at the end of the queue.
+pub spec fn Device.keeps_notices(self, before: Device) -> Bool {
+  @forwarding_limit() == before.forwarding_limit()
+    and @notices().size >= before.notices().size
+    and every position, notice in before.notices() { @notices()[position] == notice }
+}
+
+pub spec fn Device.keeps_roots(self, before: Device) -> Bool {
+  every root in 0..root_count { @root(root) == before.root(root) }
 }

@@ -43,9 +43,13 @@ pub type Flash {
   pub readonly spares: List<Spare>,
   contents: List<u8>,
 }
+  claim @spares.size == @geometry.pages() and @contents.size == @spares.size * @geometry.page_size
 
 // Every erase block starts out erased, and linked to the one after it.
 pub fn Flash.new(geometry: Geometry) -> Flash {
+  claim result.geometry == geometry
+  claim every spare in result.spares { spare == Spare {} }
+
   Flash {
     geometry,
     headers: List.filled_by(geometry.erase_blocks, at => Header {
@@ -62,6 +66,8 @@ pub fn Flash.holds(self, name: Name) -> Bool {
 }
 
 pub fn Flash.read(self, page: u32) -> [u8] {
+  claim result == @bytes_at(page)
+
   start = Int(page) * @geometry.page_size
   @contents[start..start + @geometry.page_size]
 }
@@ -81,18 +87,39 @@ pub fn Flash.first_page(self, erase_block: u32) -> u32 {
 // Writes the next page of an erase block.
 pub fn Flash.write(edit self, erase_block: u32, use: Use, tag: u64, bytes: [u8]) -> Name {
   require bytes.size == @geometry.page_size
+  claim @has_written(old self, result, use, tag) and @bytes_at(result.page) == bytes
+  claim @is_same_except(old self, result.page, result.page)
 
   name = @take_next_page(erase_block, use, tag)
   start = Int(name.page) * @geometry.page_size
   @contents[start..start + bytes.size].copy_from(bytes)
+  prove every other in 0..@spares.size {
+    other == name.page or @bytes_at(other) == (old self).bytes_at(other)
+  } by {
+    pages_are_apart(other, name.page, @spares.size, @geometry.page_size)
+  }
+
   name
 }
 
 // Copies a page to the next page of an erase block, and discards the original.
 pub fn Flash.move(edit self, page: u32, erase_block: u32) -> Name {
+  spec original = old @spares[page]
+
+  claim @has_written(old self, result, original.use, original.tag) and result.page != page
+  claim @bytes_at(result.page) == (old self).bytes_at(page)
+  claim @spares[page] == Spare { ..original, use: :unused }
+  claim @is_same_except(old self, page, result.page)
+
   name = @take_next_page(erase_block, @spares[page].use, @spares[page].tag)
   size = @geometry.page_size
   @contents.copy_items(Int(page) * size, Int(name.page) * size, size)
+  prove every other in 0..@spares.size {
+    other == name.page or @bytes_at(other) == (old self).bytes_at(other)
+  } by {
+    pages_are_apart(other, name.page, @spares.size, @geometry.page_size)
+  }
+
   @discard(page)
   name
 }
@@ -101,6 +128,7 @@ fn Flash.take_next_page(edit self, erase_block: u32, use: Use, tag: u64) -> Name
   require not @is_full(erase_block), use is not :unused
 
   page = @first_page(erase_block) + @headers[erase_block].written
+  if @spares[page].use is not :unused { panic("an erased page isn't in use") }
   @headers[erase_block].written += 1
   @headers[erase_block].live += 1
   cycle = @spares[page].cycle + 1
@@ -111,6 +139,8 @@ fn Flash.take_next_page(edit self, erase_block: u32, use: Use, tag: u64) -> Name
 // Marks a page as unused. It can't be written again until its erase block has been erased.
 pub fn Flash.discard(edit self, page: u32) {
   require @spares[page].use is not :unused
+  claim @spares[page] == Spare { ..old @spares[page], use: :unused }
+  claim @is_same_except(old self, page, page)
 
   @spares[page].use = :unused
   @headers[page / u32(@geometry.pages_per_erase_block)].live -= 1
@@ -121,4 +151,45 @@ pub fn Flash.erase(edit self, erase_block: u32, next_erased: u32?) {
   require @is_full(erase_block), @headers[erase_block].live == 0, not @is_worn_out(erase_block)
 
   @headers[erase_block] = Header { erases: @headers[erase_block].erases + 1, next_erased }
+}
+
+// The claims above are written in terms of these definitions, which are never compiled.
+
+pub spec fn Flash.bytes_at(self, page: Int) -> [u8] {
+  start = page * @geometry.page_size
+  if 0 <= start and start + @geometry.page_size <= @contents.size {
+    @contents[start..start + @geometry.page_size]
+  } else {
+    []
+  }
+}
+
+// Whether the name's page has reached the name's cycle, so that no later write can be given it.
+pub spec fn Flash.has_given(self, name: Name) -> Bool {
+  name.page < @spares.size and name.cycle <= @spares[name.page].cycle
+}
+
+// Whether a page that was unused has gone on to its next cycle, under this name.
+pub spec fn Flash.has_written(self, before: Flash, name: Name, use: Use, tag: u64) -> Bool {
+  name.page < before.spares.size
+    and name.page < @spares.size
+    and before.spares[name.page].use is :unused
+    and name.cycle == before.spares[name.page].cycle + 1
+    and @spares[name.page] == Spare { tag, cycle: name.cycle, use }
+}
+
+pub spec fn Flash.is_same_except(self, before: Flash, first: Int, second: Int) -> Bool {
+  @geometry == before.geometry
+    and @spares.size == before.spares.size
+    and every page in 0..@spares.size {
+      page == first
+        or page == second
+        or (@spares[page] == before.spares[page] and @bytes_at(page) == before.bytes_at(page))
+    }
+}
+
+proof fn pages_are_apart(a: Int, b: Int, count: Int, size: Int) {
+  require 0 <= a < count, 0 <= b < count, size >= 1
+  claim 0 <= a * size and a * size + size <= count * size
+  claim a == b or a * size + size <= b * size or b * size + size <= a * size
 }

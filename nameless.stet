@@ -29,3 +29,6 @@ pub type NotOldest = device.NotOldest
 // The host layer.
 pub type Volume = volume.Volume
 pub type VolumeError = volume.VolumeError
+
+// What a name refers to, in the device's claims.
+pub type Block = device.Block

@@ -1,0 +1,37 @@
+// What ties the device's memory to its flash.
+
+part of device
+
+// Both names in a notice have been used, and the block has left the old one.
+spec fn forwards_only_old_names(notices: [Notice], flash: Flash) -> Bool {
+  every notice in notices {
+    flash.has_given(notice.old_name)
+      and flash.has_given(notice.new_name)
+      and not flash.holds(notice.old_name)
+  }
+}
+
+// The roots' pages are exactly those that the flash has marked as theirs.
+spec fn roots_match_flash(root_pages: [u32?], flash: Flash) -> Bool {
+  (every root, entry in root_pages {
+    if entry is some(page) {
+      page < flash.spares.size
+        and flash.spares[page].use is :root
+        and flash.spares[page].tag == root
+    }
+  })
+    and every page, spare in flash.spares {
+      if spare.use is :root {
+        spare.tag < root_pages.size and root_pages[Int(spare.tag)] is some(at) and at == page
+      }
+    }
+}
+
+proof fn oldest_only_forwards_its_own(notices: [Notice], name: Name) {
+  require notices.size > 0
+  claim name == notices[0].old_name or forwarded(notices, name) == forwarded(notices[1..], name)
+
+  if notices.size > 1 {
+    oldest_only_forwards_its_own(notices[..notices.size - 1], name)
+  }
+}
