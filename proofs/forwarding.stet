@@ -30,7 +30,7 @@ spec fn Forwarding.is_indexed(self) -> Bool {
     }
 }
 
-proof fn both_names_lead_to_one_place(notices: [Notice], position: Int) {
+pub proof fn both_names_lead_to_one_place(notices: [Notice], position: Int) {
   require is_in_order(notices), 0 <= position < notices.size
   claim forwarded(notices, notices[position].old_name)
     == forwarded(notices, notices[position].new_name)

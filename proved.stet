@@ -1,0 +1,78 @@
+// The promises of SPEC.md that are about any number of calls. Each is a function that makes those
+// calls on the real device. The package's users can't import this file.
+
+import ./device { Device, Root }
+import ./forwarding { Notice, both_names_lead_to_one_place }
+import ./name { Name }
+
+// Every call that can change a device.
+pub type Call =
+  | write(u64, List<u8>)
+  | free(Name)
+  | write_root(Root, List<u8>)
+  | clear_root(Root)
+  | acknowledge(Notice)
+  | make_room(Size)
+  | clean
+
+// The host carries on after a call that fails.
+fn make_call(edit device: Device, call: Call) {
+  match call {
+    :write(tag, bytes) => _ = device.write(tag, bytes) catch _ { return }
+    :free(name) => _ = device.free(name)
+    :write_root(root, bytes) => device.write_root(root, bytes) catch _ {}
+    :clear_root(root) => device.clear_root(root)
+    :acknowledge(notice) => device.acknowledge(notice) catch _ {}
+    :make_room(blocks) => device.make_room(blocks) catch _ {}
+    :clean => _ = device.clean()
+  }
+}
+
+// Whatever anyone does, a name that has worked gives the same data or nothing, and a name that has
+// gone stale stays stale.
+pub fn never_gives_other_data(edit device: Device, name: Name, calls: [Call]) {
+  claim if (old device).has_given(name) {
+    device.read(name) is none or device.read(name) == (old device).read(name)
+  }
+
+  for call in calls {
+    invariant if (old device).has_given(name) {
+      device.has_given(name)
+        and (device.block(name) is none or device.block(name) == (old device).block(name))
+    }
+
+    make_call(edit device, call)
+  }
+}
+
+// A name works through any number of moves, until the host frees its block or acknowledges the
+// notice that has it as the old name.
+pub fn works_until_given_up(edit device: Device, name: Name, calls: [Call]) {
+  claim if (old device).read(name) is not none { device.read(name) == (old device).read(name) }
+
+  for call in calls {
+    invariant (old device).block(name) is none or device.block(name) == (old device).block(name)
+
+    if call is :free(freed) and device.locate(freed) == device.locate(name) { continue }
+    if call is :acknowledge(notice) and notice.old_name == name { continue }
+    make_call(edit device, call)
+  }
+}
+
+// If a block isn't where its name says, a notice about that name is waiting.
+pub proof fn every_move_has_a_notice(device: Device, name: Name) {
+  claim if device.locate(name) is some(current) and current != name {
+    any notice in device.notices() { notice.old_name == name }
+  }
+}
+
+// A host that replaces a notice's old name with its new one still has the same block.
+pub proof fn a_repair_keeps_the_block(device: Device, position: Int) {
+  claim if device.notice(position) is some(notice) {
+    device.read(notice.new_name) == device.read(notice.old_name)
+  }
+
+  if device.notice(position) is not none {
+    both_names_lead_to_one_place(device.notices(), position)
+  }
+}
