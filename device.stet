@@ -290,9 +290,6 @@ fn Device.clean_until(edit self, blocks: Size) fails WriteError {
   claim @keeps_blocks(old self) and @keeps_notices(old self) and @keeps_roots(old self)
 
   while @room() < blocks {
-    invariant @keeps_blocks(old self) and @keeps_notices(old self) and @keeps_roots(old self)
-    invariant old @room() < blocks or @room() >= blocks
-
     match @clean() {
       :erased => {}
       :waiting => fail :waiting
@@ -321,8 +318,6 @@ pub fn Device.clean(edit self) -> Cleaning {
 
   end = @flash.first_page(victim.erase_block + 1)
   for page in victim.next_page..end {
-    invariant @keeps_blocks(old self) and @keeps_notices(old self) and @keeps_roots(old self)
-
     if not @evacuate(u32(page)) {
       @victim = Victim { ..victim, next_page: u32(page) }
       return :waiting

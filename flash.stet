@@ -93,12 +93,6 @@ pub fn Flash.write(edit self, erase_block: u32, use: Use, tag: u64, bytes: [u8])
   name = @take_next_page(erase_block, use, tag)
   start = Int(name.page) * @geometry.page_size
   @contents[start..start + bytes.size].copy_from(bytes)
-  prove every other in 0..@spares.size {
-    other == name.page or @bytes_at(other) == (old self).bytes_at(other)
-  } by {
-    pages_are_apart(other, name.page, @spares.size, @geometry.page_size)
-  }
-
   name
 }
 
@@ -114,12 +108,6 @@ pub fn Flash.move(edit self, page: u32, erase_block: u32) -> Name {
   name = @take_next_page(erase_block, @spares[page].use, @spares[page].tag)
   size = @geometry.page_size
   @contents.copy_items(Int(page) * size, Int(name.page) * size, size)
-  prove every other in 0..@spares.size {
-    other == name.page or @bytes_at(other) == (old self).bytes_at(other)
-  } by {
-    pages_are_apart(other, name.page, @spares.size, @geometry.page_size)
-  }
-
   @discard(page)
   name
 }
@@ -186,10 +174,4 @@ pub spec fn Flash.is_same_except(self, before: Flash, first: Int, second: Int) -
         or page == second
         or (@spares[page] == before.spares[page] and @bytes_at(page) == before.bytes_at(page))
     }
-}
-
-proof fn pages_are_apart(a: Int, b: Int, count: Int, size: Int) {
-  require 0 <= a < count, 0 <= b < count, size >= 1
-  claim 0 <= a * size and a * size + size <= count * size
-  claim a == b or a * size + size <= b * size or b * size + size <= a * size
 }

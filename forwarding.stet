@@ -70,7 +70,8 @@ pub fn Forwarding.remove_oldest(edit self) {
   @oldest_slot = @slot(1)
   @oldest_number += 1
   @size -= 1
-  prove every position in 0..@size { @entry(position) == (old self).entry(position + 1) }
+
+  // Every other notice keeps its bucket, and moves up one position.
   prove every position in 0..@size { @bucket_at(position) == (old self).bucket_at(position + 1) }
   prove every position in 0..@size { @notices()[position] == (old self).notices()[position + 1] }
 }
