@@ -13,3 +13,15 @@
 5. The device's memory doesn't grow with the size of the flash, or with use.
 6. If I stay within the capacity and acknowledge my notices, I can keep writing until the flash wears out.
 7. The supplied host gives me the last thing that I wrote to each block, and I never have to handle a move.
+
+## Other rules that a user would notice
+- A device's capacity is its pages, less two erase blocks and a page for each root. A geometry that leaves none is refused. Flash has fewer than 2^32 pages, since a name has 32 bits for the page.
+- A name belongs to the device that gave it. On another device it may be some other block's name. Names aren't secret, and can be guessed.
+- Freeing a block leaves its notices in the queue, and they still have to be acknowledged.
+- A write that fails with `:waiting` or `:worn_out` may have cleaned, and so may have added notices.
+- A worn-out erase block is never cleaned again, but its blocks can still be read. Writes fail with `:worn_out` once no other is worth cleaning.
+- The same calls always give the same names and moves.
+- A volume needs pages of at least 16 bytes, and a device with no blocks and an empty root 0. It sets aside room for its saved map, which takes about 8 bytes a block.
+- A volume's block that was never written, or was trimmed, reads as none and not as zeros. A block number outside the volume is the caller's bug, and panics.
+- `Volume.open` refuses a device on which someone has added blocks, or has made a saved name stale, since the volume was closed.
+- `Volume.close` can fail on worn-out flash. A caller that goes on using the volume after a close, or the device after an open, has a separate copy of the whole simulation.
