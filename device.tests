@@ -1,4 +1,5 @@
 import bytes
+import random
 
 const small = Geometry { erase_blocks: 6, pages_per_erase_block: 4, page_size: 2 }
 
@@ -157,6 +158,67 @@ test "worn-out flash refuses writes, and still has its data" {
   name = device.write(0, "ab")
   expect device.write_garbage(100) fails WriteError.worn_out
   expect device.most_erases() == 2 and device.read(name) == "ab".bytes
+}
+
+test "on its last erase, a block waits for the table before the flash is called worn out" {
+  var device = Device.new(Geometry { ..small, endurance: 1 }, forwarding_limit: 1)
+  names = List.filled_by(2, at => device.write(u64(at), "a{at}"))
+  device.write_root(1, "rr")
+  expect device.write_garbage(100) fails WriteError.waiting
+  expect device.most_erases() == 1 and device.pending() == 1
+
+  moved = device.oldest()
+  device.acknowledge(moved)
+  expect device.write(2, "a2") succeeds
+  expect device.read(moved.new_name) == "a0".bytes and device.read(names[1]) == "a1".bytes
+  expect device.read_root(1) == "rr".bytes
+}
+
+// The pages that were written and are no longer in use, in full erase blocks that are worn out, or
+// in those that aren't. It counts the pages themselves, and shares no code with the cleaner.
+fn Device.garbage(self, is_worn_out: Bool) -> Int {
+  var count = 0
+  size = @geometry().pages_per_erase_block
+  for page, spare in @flash.spares {
+    erases = @flash.headers[page / size].erases
+    is_full = @flash.spares[page / size * size + size - 1].cycle > erases
+    if is_full and spare.use is :unused and (erases == @geometry().endurance) == is_worn_out {
+      count += 1
+    }
+  }
+
+  count
+}
+
+type Few = Int where 1 <= it <= 4
+
+test "flash is only worn out when no erase block is worth cleaning" (
+  lives: Few,
+  limit: Few,
+  samples: Few,
+  seed: u32,
+) {
+  geometry = Geometry { ..small, erase_blocks: 10, endurance: lives - 1 }
+  var device = Device.new(geometry, limit, samples), rng = random.new(seed)
+  var names = List.filled_by(1 + rng.below(device.capacity - 1), at => device.write(u64(at), "ab"))
+  loop {
+    at = rng.below(names.size)
+    {
+      if rng.below(4) == 0 { device.write_root(rng.below(root_count), "rr") }
+      name = device.write(u64(at), "ab")
+      expect device.free(replace(edit names[at], name))
+    } catch error {
+      if error is :worn_out { break }
+      expect error == :waiting and device.garbage(is_worn_out: false) > 0
+      notice = device.oldest()
+      if names[Int(notice.tag)] == notice.old_name { names[Int(notice.tag)] = notice.new_name }
+      device.acknowledge(notice)
+    }
+  }
+
+  expect device.garbage(is_worn_out: false) == 0
+  expect device.used + device.garbage(is_worn_out: true) > device.capacity
+  expect names.all(name => device.read(name) == "ab".bytes)
 }
 
 // All that a device holds, apart from its flash.

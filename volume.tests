@@ -42,6 +42,15 @@ test "a write that fails leaves the block as it was" {
   expect volume.read(0) == page_of(1)[..]
 }
 
+test "worn-out flash can close a volume just as long as it has room for the map" {
+  var volume = Volume.new(Device.new(Geometry { ..small, endurance: 0 }), 2)
+  while volume.device.room() > 3 { volume.write(0, page_of(1)) }
+  expect Volume.open(volume.close()).read(0) == page_of(1)[..]
+  volume.write(0, page_of(2))
+  expect volume.close() fails :worn_out
+  expect volume.read(0) == page_of(2)[..]
+}
+
 // Its first erase block has two live blocks and two freed pages.
 fn closed_volume() -> Device {
   var volume = Volume.new(Device.new(small), 3)
@@ -102,11 +111,33 @@ test "the largest volume can be closed when it's full" (page_size: PageSize) {
 
 type Small = Int where 1 <= it <= 6
 
-test "the largest volume acts like a plain array" (pages: Small, limit: Small, seed: u32) {
-  device = Device.new(Geometry { ..small, erase_blocks: 12, pages_per_erase_block: pages }, limit)
+// Returns none if the flash is too worn for the map to be saved.
+fn Volume.reopened(self, cleanings: Size) -> Volume? {
+  var closed = @close() catch error {
+    var cleaned = copy self
+    while cleaned.clean() is not :nothing_to_clean { cleaned.repair() }
+    cleaned.expect_worn_out(error, @size() + 1)  // Each page of this map holds one name.
+    return none
+  }
+
+  for _ in 0..cleanings { _ = closed.clean() }
+  Volume.open(closed)
+}
+
+fn Volume.expect_worn_out(self, error: WriteError, pages: Size) {
+  var trial = copy self
+  expect error == :worn_out and @device.room() < pages and trial.clean() == :nothing_to_clean
+  expect @device.most_erases() == @device.geometry().endurance
+}
+
+// Compares the largest volume with a plain array, beside a root that isn't the volume's. Returns
+// the number of writes that were refused.
+fn compare_with_array(geometry: Geometry, limit: Small, seed: u32) -> Int {
+  var device = Device.new(geometry, limit)
+  device.write_root(1, page_of(7))
   size = Volume.max_size(device)
   var volume = Volume.new(device, size), rng = random.new(seed)
-  var model = List<u64?>.filled(size, none)
+  var model = List<u64?>.filled(size, none), refused = 0
   for step in 0..500 {
     block = rng.below(size)
     match rng.below(30) {
@@ -116,14 +147,15 @@ test "the largest volume acts like a plain array" (pages: Small, limit: Small, s
       }
       1 => volume.repair()
       2 | 3 => _ = volume.clean()
-      4 => {
-        var closed = volume.close()
-        for _ in 0..rng.below(4) { _ = closed.clean() }
-        volume = Volume.open(closed)
-      }
+      4 => if volume.reopened(rng.below(4)) is some(reopened) { volume = reopened }
       else => {
-        volume.write(block, page_of(u64(step)))
-        model[block] = u64(step)
+        {
+          volume.write(block, page_of(u64(step)))
+          model[block] = u64(step)
+        } catch error {
+          volume.expect_worn_out(error, 1)
+          refused += 1
+        }
       }
     }
 
@@ -132,5 +164,24 @@ test "the largest volume acts like a plain array" (pages: Small, limit: Small, s
     }
 
     expect volume.device.used == model.count(value => value is not none)
+    expect volume.device.read_root(1) == page_of(7)[..]
   }
+
+  refused
+}
+
+test "the largest volume acts like a plain array" (pages: Small, limit: Small, seed: u32) {
+  geometry = Geometry { ..small, erase_blocks: 12, pages_per_erase_block: pages }
+  expect compare_with_array(geometry, limit, seed) == 0
+}
+
+test "it still does as the flash wears out" (pages: Small, limit: Small, lives: Small, seed: u32) {
+  geometry = Geometry {
+    ..small,
+    erase_blocks: 10,
+    pages_per_erase_block: pages,
+    endurance: lives - 1,
+  }
+
+  expect compare_with_array(geometry, limit, seed) > 0
 }

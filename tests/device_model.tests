@@ -1,7 +1,7 @@
 // Compares the device with a plain model of SPEC.md, which knows nothing of pages or erase blocks.
 // It has only the blocks that were written, and the names that the device has promised will work.
 
-import nameless { Device, Geometry, Name, Notice, Root }
+import nameless { Device, Endurance, Geometry, Name, Notice, Root, WriteError }
 import random
 
 // Its names run from the oldest that still works to the newest.
@@ -65,8 +65,8 @@ fn Model.write(edit self, edit device: Device) {
   bytes = copy u16(@blocks.size).le_bytes()[..]
   had_room = device.room() > 0
   name = device.write(tag, bytes) catch error {
-    expect error == if @used() == device.capacity { :full } else { :waiting }
-    if error is :waiting { expect device.pending() == @limit and not had_room }
+    expect error == if @used() == device.capacity { :full } else { @why_no_room(device, 1) }
+    if error is not :full { expect not had_room }
     return
   }
 
@@ -78,7 +78,7 @@ fn Model.write(edit self, edit device: Device) {
 
 fn Model.write_root(edit self, edit device: Device, root: Root, bytes: [u8]) {
   device.write_root(root, bytes) catch error {
-    expect error == :waiting and device.pending() == @limit
+    expect error == @why_no_room(device, 1)
     return
   }
 
@@ -87,12 +87,26 @@ fn Model.write_root(edit self, edit device: Device, root: Root, bytes: [u8]) {
 
 fn Model.make_room(self, edit device: Device, blocks: Size) {
   device.make_room(blocks) catch error {
-    expect error == if @used() + blocks > device.capacity { :full } else { :waiting }
-    if error is :waiting { expect device.pending() == @limit }
+    is_full = @used() + blocks > device.capacity
+    expect error == if is_full { :full } else { @why_no_room(device, blocks) }
     return
   }
 
-  expect device.room() >= blocks
+  expect device.room() >= blocks and @used() + blocks <= device.capacity
+}
+
+// The one error that's right for a device that stopped cleaning before it had this much room.
+fn Model.why_no_room(self, device: Device, blocks: Size) -> WriteError {
+  expect device.room() < blocks
+  var trial = copy device
+  cleaning = trial.clean()
+  if cleaning is :nothing_to_clean {
+    expect device.most_erases() == device.geometry().endurance
+    return :worn_out
+  }
+
+  expect cleaning == :waiting and device.pending() == @limit
+  :waiting
 }
 
 fn Model.acknowledge(edit self, edit device: Device) {
@@ -115,7 +129,7 @@ fn Model.take_new_notices(edit self, device: Device) {
 }
 
 fn Model.compare(self, device: Device) {
-  expect device.used == @used()
+  expect device.used == @used() and device.most_erases() <= device.geometry().endurance
   expect device.pending() == @notices.size and device.pending() <= @limit
   for position, notice in @notices { expect device.notice(position) == notice }
   for root in 0..4 {
@@ -154,23 +168,41 @@ test "the device agrees with the model" (shape: Shape, steps: List<Step>) {
   for step in steps { model.take_step(edit device, step) }
 }
 
-// Generated lists are too short to reuse a page many times, so this makes longer ones.
+// Generated lists are too short to reuse a page many times, so the tests below make longer ones.
+fn random_step(edit rng: random.Rng) -> Step {
+  match rng.below(23) {
+    0..=7 => :write
+    8..=14 => :free(u8(rng.below(12)))
+    15 => :clean
+    16 => :make_room(u8(rng.below(256)))
+    17 | 18 => :acknowledge
+    19 | 20 => :write_root(rng.below(4), u16(rng.below(1000)))
+    21 => :clear_root(rng.below(4))
+    else => :acknowledge_all
+  }
+}
+
 test "it still agrees after the flash has been written many times over" (shape: Shape, seed: u32) {
   var device = shape.device(), model = Model { limit: shape.limit }, rng = random.new(seed)
-  for _ in 0..400 {
-    step: Step = match rng.below(23) {
-      0..=7 => :write
-      8..=14 => :free(u8(rng.below(12)))
-      15 => :clean
-      16 => :make_room(u8(rng.below(256)))
-      17 | 18 => :acknowledge
-      19 | 20 => :write_root(rng.below(4), u16(rng.below(1000)))
-      21 => :clear_root(rng.below(4))
-      else => :acknowledge_all
-    }
+  for _ in 0..400 { model.take_step(edit device, random_step(edit rng)) }
+}
 
-    model.take_step(edit device, step)
+type FewErases = Endurance where it <= 3
+
+test "it still agrees as the flash wears out" (shape: Shape, endurance: FewErases, seed: u32) {
+  geometry = Geometry { ..shape.device().geometry(), endurance }
+  var device = Device.new(geometry, shape.limit, shape.samples)
+  var model = Model { limit: shape.limit }, rng = random.new(seed)
+  for _ in 0..300 { model.take_step(edit device, random_step(edit rng)) }
+
+  // This uses up whatever life is left, so that every run also tries flash that has worn out.
+  for _ in 0..geometry.pages() * (endurance + 1) {
+    model.take_step(edit device, :acknowledge_all)
+    model.take_step(edit device, :write_root(0, 0))
   }
+
+  expect device.write_root(0, "ab") fails :worn_out
+  for _ in 0..50 { model.take_step(edit device, random_step(edit rng)) }
 }
 
 test "a host that acknowledges can always replace a block on a full device" (
