@@ -163,6 +163,7 @@ pub fn Volume.open(take device: Device) -> Volume fails VolumeError {
   while names.size < size {
     page_name = next
     page = device.read(page_name) else fail :damaged
+    if device.tag(page_name) != map_tag { fail :damaged }
     next = Name.from_bits(page.load_le64(0))
     for at in 0..min(names_per_page(device), size - names.size) {
       name = Name.from_bits(page.load_le64((at + 1) * name_size))

@@ -91,6 +91,15 @@ test "a root that the volume didn't write is refused" (size: u32, first: u64) {
   expect Volume.open(device) fails :damaged
 }
 
+test "a map whose page is also one of its blocks is refused" {
+  var device = Device.new(small)
+  itself = Name.at(0, 1)
+  expect device.write(0, concat([unwritten.bits().le_bytes(), itself.bits().le_bytes()])) == itself
+  _ = device.write(5, page_of(5))  // This makes the count of blocks come out right.
+  device.write_root(map_root, concat([magic, u32(1).le_bytes(), itself.bits().le_bytes()]))
+  expect Volume.open(device) fails :damaged
+}
+
 type PageSize = Int where min_page_size <= it <= 100
 
 test "the largest volume can be closed when it's full" (page_size: PageSize) {
