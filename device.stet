@@ -88,6 +88,7 @@ pub type Device {
   pub readonly counts: Counts = Counts {},
 }
   claim forwards_only_old_names(@notices(), @flash)
+  claim has_right_tags(@notices(), @flash)
   claim roots_match_flash(@root_pages, @flash)
 
 // `forwarding_limit` is the most moves that can wait to be acknowledged. `samples` is the number of
@@ -404,11 +405,14 @@ pub spec fn Device.keeps_blocks(self, before: Device) -> Bool {
   }
 }
 
-// Notices have only been added, at the end of the queue.
+// Notices have only been added, at the end of the queue, and only about blocks that are stored.
 pub spec fn Device.keeps_notices(self, before: Device) -> Bool {
   @forwarding_limit() == before.forwarding_limit()
     and @notices().size >= before.notices().size
     and every position, notice in before.notices() { @notices()[position] == notice }
+    and every position in before.notices().size..@notices().size {
+      @block(@notices()[position].old_name) is not none
+    }
 }
 
 pub spec fn Device.keeps_roots(self, before: Device) -> Bool {

@@ -76,3 +76,11 @@ pub proof fn a_repair_keeps_the_block(device: Device, position: Int) {
     both_names_lead_to_one_place(device.notices(), position)
   }
 }
+
+// A notice has the tag that its block was written with. A block is stored when its notice is added,
+// and freeing it later doesn't change the notice.
+pub proof fn a_notice_has_its_blocks_tag(device: Device, position: Int) {
+  claim if device.notice(position) is some(notice) and device.tag(notice.old_name) is some(tag) {
+    notice.tag == tag
+  }
+}

@@ -11,6 +11,16 @@ spec fn forwards_only_old_names(notices: [Notice], flash: Flash) -> Bool {
   }
 }
 
+// A notice has the tag of the block that its old name leads to, unless that has been freed.
+spec fn has_right_tags(notices: [Notice], flash: Flash) -> Bool {
+  every notice in notices {
+    place = forwarded(notices, notice.old_name)
+    if place.page < flash.spares.size and flash.holds(place) {
+      flash.spares[place.page].tag == notice.tag
+    }
+  }
+}
+
 // The roots' pages are exactly those that the flash has marked as theirs.
 spec fn roots_match_flash(root_pages: [u32?], flash: Flash) -> Bool {
   (every root, entry in root_pages {
