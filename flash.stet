@@ -4,6 +4,8 @@
 // It keeps the rules of NAND flash: an erase block's pages are written in order, and none can be
 // written again until they've all been erased. A call that breaks a rule panics.
 
+part proofs/flash
+
 import ./name { Name }
 
 pub type Count = Int where 1 <= it < 1 << 32
@@ -44,11 +46,28 @@ pub type Flash {
   contents: List<u8>,
 }
   claim @spares.size == @geometry.pages() and @contents.size == @spares.size * @geometry.page_size
+  claim @headers.size == @geometry.erase_blocks
+  claim every header in @headers {
+    header.live <= header.written <= @geometry.pages_per_erase_block
+      and header.erases <= @geometry.endurance
+  }
+  claim every erase_block, header in @headers {
+    header.describes(spares_of(@geometry, @spares, erase_block))
+  }
 
 // Every erase block starts out erased, and linked to the one after it.
 pub fn Flash.new(geometry: Geometry) -> Flash {
   claim result.geometry == geometry
   claim every spare in result.spares { spare == Spare {} }
+  claim every at, header in result.headers {
+    header.written == 0
+      and header.erases == 0
+      and if at + 1 < geometry.erase_blocks {
+        header.next_erased == u32(at + 1)
+      } else {
+        header.next_erased is none
+      }
+  }
 
   Flash {
     geometry,
@@ -87,8 +106,12 @@ pub fn Flash.first_page(self, erase_block: u32) -> u32 {
 // Writes the next page of an erase block.
 pub fn Flash.write(edit self, erase_block: u32, use: Use, tag: u64, bytes: [u8]) -> Name {
   require bytes.size == @geometry.page_size
+  require not @is_full(erase_block), use is not :unused
   claim @has_written(old self, result, use, tag) and @bytes_at(result.page) == bytes
   claim @is_same_except(old self, result.page, result.page)
+  claim @headers == with_page_written(old @headers, erase_block)
+  claim @named_pages() == (old self).named_pages() + Int(use is :named)
+  claim never panics
 
   name = @take_next_page(erase_block, use, tag)
   start = Int(name.page) * @geometry.page_size
@@ -98,12 +121,19 @@ pub fn Flash.write(edit self, erase_block: u32, use: Use, tag: u64, bytes: [u8])
 
 // Copies a page to the next page of an erase block, and discards the original.
 pub fn Flash.move(edit self, page: u32, erase_block: u32) -> Name {
+  require @spares[page].use is not :unused, not @is_full(erase_block)
+
   spec original = old @spares[page]
 
   claim @has_written(old self, result, original.use, original.tag) and result.page != page
   claim @bytes_at(result.page) == (old self).bytes_at(page)
   claim @spares[page] == Spare { ..original, use: :unused }
   claim @is_same_except(old self, page, result.page)
+  claim @erase_block_of(result.page) == erase_block
+  claim @headers
+    == with_page_discarded(with_page_written(old @headers, erase_block), @erase_block_of(page))
+  claim @named_pages() == (old self).named_pages()
+  claim never panics
 
   name = @take_next_page(erase_block, @spares[page].use, @spares[page].tag)
   size = @geometry.page_size
@@ -114,13 +144,20 @@ pub fn Flash.move(edit self, page: u32, erase_block: u32) -> Name {
 
 fn Flash.take_next_page(edit self, erase_block: u32, use: Use, tag: u64) -> Name {
   require not @is_full(erase_block), use is not :unused
+  claim @has_written(old self, result, use, tag) and @erase_block_of(result.page) == erase_block
+  claim @spares == (old @spares).with_item_at(result.page, @spares[result.page])
+  claim @headers == with_page_written(old @headers, erase_block)
+  claim never panics
 
+  proof erase_blocks_are_apart(@geometry, erase_block)
   page = @first_page(erase_block) + @headers[erase_block].written
+  prove @spares[page] == spares_of(@geometry, @spares, erase_block)[@headers[erase_block].written]
   if @spares[page].use is not :unused { panic("an erased page isn't in use") }
   @headers[erase_block].written += 1
   @headers[erase_block].live += 1
   cycle = @spares[page].cycle + 1
   @spares[page] = Spare { tag, cycle, use }
+  proof one_page_changes(@geometry, old @spares, erase_block, page, @spares[page])
   Name.at(page, cycle)
 }
 
@@ -129,14 +166,21 @@ pub fn Flash.discard(edit self, page: u32) {
   require @spares[page].use is not :unused
   claim @spares[page] == Spare { ..old @spares[page], use: :unused }
   claim @is_same_except(old self, page, page)
+  claim @headers == with_page_discarded(old @headers, @erase_block_of(page))
+  claim @named_pages() == (old self).named_pages() - Int(old @spares[page].use is :named)
+  claim never panics
 
+  spec erase_block = @erase_block_of(page)
+  proof a_live_page_is_counted(self, page)
   @spares[page].use = :unused
+  proof one_page_changes(@geometry, old @spares, erase_block, page, @spares[page])
   @headers[page / u32(@geometry.pages_per_erase_block)].live -= 1
 }
 
 // The old bytes are left in place to save time, since no name leads to an unused page.
 pub fn Flash.erase(edit self, erase_block: u32, next_erased: u32?) {
   require @is_full(erase_block), @headers[erase_block].live == 0, not @is_worn_out(erase_block)
+  claim never panics
 
   @headers[erase_block] = Header { erases: @headers[erase_block].erases + 1, next_erased }
 }
@@ -174,4 +218,27 @@ pub spec fn Flash.is_same_except(self, before: Flash, first: Int, second: Int) -
         or page == second
         or (@spares[page] == before.spares[page] and @bytes_at(page) == before.bytes_at(page))
     }
+}
+
+pub spec fn Flash.is_in_use(self, page: Int) -> Bool {
+  0 <= page < @spares.size and @spares[page].use is not :unused
+}
+
+pub spec fn Flash.erase_block_of(self, page: Int) -> Int { page / @geometry.pages_per_erase_block }
+
+// The number of pages that hold a block.
+pub spec fn Flash.named_pages(self) -> Int { @spares.count(spare => spare.use is :named) }
+
+pub spec fn with_page_written(headers: [Header], erase_block: Int) -> [Header] {
+  header = headers.get(erase_block) else return headers
+  headers.with_item_at(erase_block, Header {
+    ..header,
+    written: header.written +% 1,
+    live: header.live +% 1,
+  })
+}
+
+pub spec fn with_page_discarded(headers: [Header], erase_block: Int) -> [Header] {
+  header = headers.get(erase_block) else return headers
+  headers.with_item_at(erase_block, Header { ..header, live: header.live -% 1 })
 }
