@@ -4,6 +4,7 @@ part proofs/device
 
 import ./flash { Count, Flash, Geometry }
 import ./forwarding { Forwarding, ForwardingLimit, Notice, forwarded }
+import ./frontier { Frontier }
 import ./name { Name }
 import ./victim { Chooser }
 
@@ -54,24 +55,6 @@ pub data Counts { writes: Int = 0, moves: Int = 0, erases: Int = 0 }
 // The erase block that's being cleaned, and the first of its pages that may still be live.
 type Victim { erase_block: u32, next_page: u32 }
 
-// Where the next page will be written. Pages go into the open erase block until it's full, and then
-// into the first of the erased ones. `room` counts the erased pages in all of them.
-type Frontier { open: u32?, first_erased: u32?, room: Size }
-
-// Returns the erase block for the next page, which the caller has to write.
-fn Frontier.advance(edit self, flash: Flash) -> u32 {
-  erase_block = @open else {
-    first = @first_erased else panic("a page is only written when there's room for it")
-    @first_erased = flash.headers[first].next_erased
-    first
-  }
-
-  is_last_page = flash.headers[erase_block].written + 1 == flash.geometry.pages_per_erase_block
-  @open = if is_last_page { none } else { erase_block }
-  @room -= 1
-  erase_block
-}
-
 // Every field but `flash` is the device's memory, and only `forwarding` holds a list.
 pub type Device {
   flash: Flash,
@@ -90,6 +73,7 @@ pub type Device {
   claim forwards_only_old_names(@notices(), @flash)
   claim has_right_tags(@notices(), @flash)
   claim roots_match_flash(@root_pages, @flash)
+  claim @frontier.tracks(@flash)
 
 // `forwarding_limit` is the most moves that can wait to be acknowledged. `samples` is the number of
 // erase blocks that the cleaner compares each time that it chooses one.
@@ -109,10 +93,12 @@ pub fn Device.new(
   reserve = reserved_erase_blocks * geometry.pages_per_erase_block + root_count
   capacity = geometry.pages() - reserve
   if capacity <= 0 { fail TooSmall {} }
+  flash = Flash.new(geometry)
+  frontier = Frontier.new(flash)
   Device {
-    flash: Flash.new(geometry),
+    flash,
     forwarding: Forwarding.new(forwarding_limit),
-    frontier: Frontier { open: none, first_erased: 0, room: geometry.pages() },
+    frontier,
     chooser: Chooser.new(samples),
     capacity,
   }
@@ -141,7 +127,7 @@ pub fn Device.write(edit self, tag: u64, bytes: [u8]) -> Name fails WriteError {
   @make_room(1)
   @used += 1
   @counts.writes += 1
-  @flash.write(@frontier.advance(@flash), :named, tag, bytes)
+  @frontier.write(edit @flash, :named, tag, bytes)
 }
 
 // Returns a block's data without copying it, or none if the name is stale.
@@ -211,7 +197,7 @@ pub fn Device.write_root(edit self, root: Root, bytes: [u8]) fails WriteError {
   @clean_until(1)
   @clear_root(root)
   @counts.writes += 1
-  @root_pages[root] = @flash.write(@frontier.advance(@flash), :root, u64(root), bytes).page
+  @root_pages[root] = @frontier.write(edit @flash, :root, u64(root), bytes).page
 }
 
 // Returns none if the root is empty.
@@ -325,9 +311,7 @@ pub fn Device.clean(edit self) -> Cleaning {
     }
   }
 
-  @flash.erase(victim.erase_block, @frontier.first_erased)
-  @frontier.first_erased = victim.erase_block
-  @frontier.room += @flash.geometry.pages_per_erase_block
+  @frontier.erase(edit @flash, victim.erase_block)
   @victim = none
   @counts.erases += 1
   :erased
@@ -341,10 +325,10 @@ fn Device.evacuate(edit self, page: u32) -> Bool {
   spare = @flash.spares[page]
   match spare.use {
     :unused => return true
-    :root => @root_pages[Int(spare.tag)] = @flash.move(page, @frontier.advance(@flash)).page
+    :root => @root_pages[Int(spare.tag)] = @frontier.move(edit @flash, page).page
     :named => {
       if @forwarding.is_full() { return false }
-      new_name = @flash.move(page, @frontier.advance(@flash))
+      new_name = @frontier.move(edit @flash, page)
       @forwarding.push(Notice { tag: spare.tag, old_name: Name.at(page, spare.cycle), new_name })
     }
   }

@@ -59,15 +59,7 @@ pub type Flash {
 pub fn Flash.new(geometry: Geometry) -> Flash {
   claim result.geometry == geometry
   claim every spare in result.spares { spare == Spare {} }
-  claim every at, header in result.headers {
-    header.written == 0
-      and header.erases == 0
-      and if at + 1 < geometry.erase_blocks {
-        header.next_erased == u32(at + 1)
-      } else {
-        header.next_erased is none
-      }
-  }
+  claim result.is_new()
 
   Flash {
     geometry,
@@ -218,6 +210,12 @@ pub spec fn Flash.is_same_except(self, before: Flash, first: Int, second: Int) -
         or page == second
         or (@spares[page] == before.spares[page] and @bytes_at(page) == before.bytes_at(page))
     }
+}
+
+pub spec fn Flash.is_new(self) -> Bool {
+  every at, header in @headers {
+    header == Header { next_erased: if at + 1 < @headers.size { u32(at + 1) } else { none } }
+  }
 }
 
 pub spec fn Flash.is_in_use(self, page: Int) -> Bool {

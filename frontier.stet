@@ -1,0 +1,108 @@
+// Keeps track of the erased pages, in a few words of memory, and chooses the next one to write.
+
+import ./flash { Flash, Header, Use, with_page_written }
+import ./name { Name }
+
+// Where the next page will be written. Pages go into the open erase block until it's full, and then
+// into the first of the erased ones. `room` counts the erased pages in all of them.
+pub type Frontier {
+  open: u32?,
+  first_erased: u32?,
+  pub readonly room: Size,
+
+  // The erased erase blocks, in the order that their headers link them.
+  erased: ProofOnly<List<u32>>,
+}
+
+// The flash has to be new.
+pub fn Frontier.new(flash: Flash) -> Frontier {
+  claim if flash.is_new() { result.tracks(flash) }
+  claim result.room == flash.geometry.pages()
+
+  spec size = flash.geometry.pages_per_erase_block
+  prove if flash.is_new() { erased_pages(flash.headers, size) == flash.geometry.pages() } by {
+    sum_bounds(flash.headers, header => size - header.written, size, size)
+  }
+
+  Frontier {
+    open: none,
+    first_erased: 0,
+    room: flash.geometry.pages(),
+    erased: proof_only(range_list(0, flash.geometry.erase_blocks).map(at => u32.wrap(at))),
+  }
+}
+
+// Writes the next page.
+pub fn Frontier.write(edit self, edit flash: Flash, use: Use, tag: u64, bytes: [u8]) -> Name {
+  claim if (old self).tracks(old flash) { @tracks(flash) }
+
+  flash.write(@advance(flash), use, tag, bytes)
+}
+
+// Moves a page to the next one.
+pub fn Frontier.move(edit self, edit flash: Flash, page: u32) -> Name {
+  claim if (old self).tracks(old flash) { @tracks(flash) }
+
+  flash.move(page, @advance(flash))
+}
+
+// Erases an erase block, and makes it the first of the erased ones.
+pub fn Frontier.erase(edit self, edit flash: Flash, erase_block: u32) {
+  claim if (old self).tracks(old flash) { @tracks(flash) }
+
+  flash.erase(erase_block, @first_erased)
+  @first_erased = erase_block
+  @erased = proof_only([erase_block] + @erased)
+  @room += flash.geometry.pages_per_erase_block
+}
+
+// Returns the erase block for the next page, which the caller has to write.
+fn Frontier.advance(edit self, flash: Flash) -> u32 {
+  spec size = flash.geometry.pages_per_erase_block
+
+  claim if (old self).tracks(flash) {
+    result < flash.headers.size
+      and flash.headers[result].written < size
+      and @matches(with_page_written(flash.headers, result), size)
+  }
+
+  erase_block = @open else {
+    first = @first_erased else panic("a page is only written when there's room for it")
+    @first_erased = flash.headers[first].next_erased
+    @erased = proof_only(@erased[min(1, @erased.size)..])
+    first
+  }
+
+  is_last_page = flash.headers[erase_block].written + 1 == flash.geometry.pages_per_erase_block
+  @open = if is_last_page { none } else { erase_block }
+  @room -= 1
+  erase_block
+}
+
+// The claims above are written in terms of these definitions, which are never compiled.
+
+// The frontier counts every erased page of this flash, and can reach them all.
+pub spec fn Frontier.tracks(self, flash: Flash) -> Bool {
+  @matches(flash.headers, flash.geometry.pages_per_erase_block)
+}
+
+spec fn Frontier.matches(self, headers: [Header], size: Int) -> Bool {
+  @room == erased_pages(headers, size)
+    and (if @open is some(open) { open < headers.size and 0 < headers[open].written < size })
+    and @first_erased == @erased.first()
+    and @erased.all_distinct(erase_block => erase_block)
+    and (every at, erase_block in @erased {
+      erase_block < headers.size
+        and headers[erase_block].written == 0
+        and headers[erase_block].next_erased == @erased.get(at + 1)
+    })
+    and every at, header in headers {
+      header.written == size
+        or (@open is some(open) and open == at)
+        or any erase_block in @erased { erase_block == at }
+    }
+}
+
+spec fn erased_pages(headers: [Header], size: Int) -> Int {
+  headers.sum(header => size - header.written)
+}
