@@ -4,7 +4,7 @@ part proofs/device
 
 import ./flash { Count, Flash, Geometry }
 import ./forwarding { Forwarding, ForwardingLimit, Notice, forwarded }
-import ./frontier { Frontier }
+import ./frontier { Frontier, every_page_is_accounted_for }
 import ./name { Name }
 import ./victim { Chooser }
 
@@ -74,6 +74,10 @@ pub type Device {
   claim has_right_tags(@notices(), @flash)
   claim roots_match_flash(@root_pages, @flash)
   claim @frontier.tracks(@flash)
+  claim @capacity
+    == @flash.geometry.pages() - 2 * @flash.geometry.pages_per_erase_block - root_count
+  claim @used == @flash.named_pages() and @used <= @capacity
+  claim @flash.live_pages() == @used + @root_pages.count(page => page is not none)
 
 // `forwarding_limit` is the most moves that can wait to be acknowledged. `samples` is the number of
 // erase blocks that the cleaner compares each time that it chooses one.
@@ -89,6 +93,13 @@ pub fn Device.new(
   claim if succeeds {
     every name: Name { result.block(name) is none }
   }
+
+  claim if succeeds { result.used == 0 and result.geometry() == geometry }
+  claim if succeeds {
+    every root in 0..root_count { result.root(root) is none }
+  }
+
+  claim succeeds == (geometry.pages() > 2 * geometry.pages_per_erase_block + root_count)
 
   reserve = reserved_erase_blocks * geometry.pages_per_erase_block + root_count
   capacity = geometry.pages() - reserve
@@ -120,6 +131,15 @@ pub fn Device.write(edit self, tag: u64, bytes: [u8]) -> Name fails WriteError {
     succeeds
   }
 
+  claim if bytes.size != @geometry().page_size {
+    fails :wrong_size
+  } else if old @used == @capacity {
+    fails :full
+  } else if fails error {
+    @is_held_up(error, 1)
+  }
+
+  claim @used == old @used + Int(succeeds)
   claim if succeeds { @has_given(result) and not (old self).has_given(result) }
   claim @keeps_blocks(old self) and @keeps_notices(old self) and @keeps_roots(old self)
 
@@ -155,6 +175,7 @@ pub fn Device.free(edit self, name: Name) -> Bool {
   claim never allocates
   claim result == ((old self).block(name) is not none)
   claim result or identical(self, old self)
+  claim @used == old @used - Int(result)
 
   // All of this block's names become stale, and no others do.
   claim every other: Name {
@@ -187,6 +208,12 @@ pub fn Device.locate(self, name: Name) -> Name? {
 pub fn Device.write_root(edit self, root: Root, bytes: [u8]) fails WriteError {
   claim never allocates
   claim if succeeds { @root(root) is some(stored) and stored == bytes }
+  claim if bytes.size != @geometry().page_size {
+    fails :wrong_size
+  } else if fails error {
+    @is_held_up(error, 1)
+  }
+
   claim every other in 0..root_count {
     (succeeds and other == root) or @root(other) == (old self).root(other)
   }
@@ -265,6 +292,12 @@ pub fn Device.room(self) -> Size {
 pub fn Device.make_room(edit self, blocks: Size) fails WriteError {
   claim never allocates
   claim if succeeds { @room() >= blocks }
+  claim if @used + blocks > @capacity {
+    fails :full
+  } else if fails error {
+    @is_held_up(error, blocks)
+  }
+
   claim @keeps_blocks(old self) and @keeps_notices(old self) and @keeps_roots(old self)
 
   if blocks > @capacity - @used { fail :full }
@@ -272,8 +305,10 @@ pub fn Device.make_room(edit self, blocks: Size) fails WriteError {
 }
 
 fn Device.clean_until(edit self, blocks: Size) fails WriteError {
+  proved require @used + blocks <= @capacity + 1
   claim if succeeds { @room() >= blocks }
-  claim if old @room() >= blocks { succeeds }
+  claim if old @room() >= blocks { succeeds and identical(self, old self) }
+  claim if fails error { @is_held_up(error, blocks) }
   claim @keeps_blocks(old self) and @keeps_notices(old self) and @keeps_roots(old self)
 
   while @room() < blocks {
@@ -281,10 +316,7 @@ fn Device.clean_until(edit self, blocks: Size) fails WriteError {
       :erased => {}
       :waiting => fail :waiting
       :nothing_to_clean => {
-        if @most_erases() < @flash.geometry.endurance {
-          panic("the reserve leaves a page to recover")
-        }
-
+        proof only_wear_takes_room(self)
         fail :worn_out
       }
     }
@@ -297,6 +329,8 @@ pub fn Device.clean(edit self) -> Cleaning {
   claim never allocates
   claim @keeps_blocks(old self) and @keeps_notices(old self) and @keeps_roots(old self)
   claim if result is :waiting { @notices().size == @forwarding_limit() }
+  claim if result is :nothing_to_clean { not @can_clean() }
+  claim result is :erased or @room() <= old @room()
 
   victim = @victim else {
     erase_block = @chooser.choose(@flash) else return :nothing_to_clean
@@ -321,6 +355,7 @@ pub fn Device.clean(edit self) -> Cleaning {
 fn Device.evacuate(edit self, page: u32) -> Bool {
   claim @keeps_blocks(old self) and @keeps_notices(old self) and @keeps_roots(old self)
   claim result or @notices().size == @forwarding_limit()
+  claim @room() <= old @room()
 
   spare = @flash.spares[page]
   match spare.use {
@@ -374,6 +409,21 @@ pub spec fn Device.root(self, root: Int) -> [u8]? {
 
 // Whether the device is past giving out this name. That's so of every name that has ever worked.
 pub spec fn Device.has_given(self, name: Name) -> Bool { @flash.has_given(name) }
+
+// Whether any erase block is worth cleaning.
+pub spec fn Device.can_clean(self) -> Bool {
+  any erase_block in 0..@flash.headers.size { @flash.can_recover(erase_block) }
+}
+
+// Whether this error is a true reason for having no room for this many blocks. Flash is only worn
+// out once it has lost so many pages that they wouldn't fit in what's left of its capacity.
+pub spec fn Device.is_held_up(self, error: WriteError, blocks: Int) -> Bool {
+  @room() < blocks and match error {
+    :waiting => @notices().size == @forwarding_limit()
+    :worn_out => not @can_clean() and @flash.lost_pages() > max(@capacity - @used - blocks, 0)
+    :wrong_size | :full => false
+  }
+}
 
 // No name can be given out a second time.
 pub spec fn Device.keeps_names(self, before: Device) -> Bool {

@@ -224,6 +224,29 @@ pub spec fn Flash.is_in_use(self, page: Int) -> Bool {
 
 pub spec fn Flash.erase_block_of(self, page: Int) -> Int { page / @geometry.pages_per_erase_block }
 
+// Whether an erase block is full, has a page that's no longer in use, and can be erased again.
+pub spec fn Flash.can_recover(self, erase_block: Int) -> Bool {
+  @headers.get(erase_block) is some(header)
+    and header.live < header.written
+    and header.written == @geometry.pages_per_erase_block
+    and header.erases < @geometry.endurance
+}
+
+// The pages that can never be used again, since they were discarded in a worn-out erase block.
+pub spec fn Flash.lost_pages(self) -> Int {
+  @headers.sum(header => if header.erases == @geometry.endurance {
+    header.written - header.live
+  } else {
+    0
+  })
+}
+
+pub spec fn Flash.live_pages(self) -> Int { @headers.sum(header => header.live) }
+
+pub spec fn erased_pages(headers: [Header], size: Int) -> Int {
+  headers.sum(header => size - header.written)
+}
+
 // The number of pages that hold a block.
 pub spec fn Flash.named_pages(self) -> Int { @spares.count(spare => spare.use is :named) }
 

@@ -1,6 +1,6 @@
 // Keeps track of the erased pages, in a few words of memory, and chooses the next one to write.
 
-import ./flash { Flash, Header, Use, with_page_written }
+import ./flash { Flash, Header, Use, erased_pages, with_page_written }
 import ./name { Name }
 
 // Where the next page will be written. Pages go into the open erase block until it's full, and then
@@ -103,6 +103,25 @@ spec fn Frontier.matches(self, headers: [Header], size: Int) -> Bool {
     }
 }
 
-spec fn erased_pages(headers: [Header], size: Int) -> Int {
-  headers.sum(header => size - header.written)
+// If no page can be recovered, the only ones that are wasted are in the open erase block.
+pub proof fn every_page_is_accounted_for(frontier: Frontier, flash: Flash) {
+  require frontier.tracks(flash)
+  require every erase_block in 0..flash.headers.size { not flash.can_recover(erase_block) }
+
+  spec size = flash.geometry.pages_per_erase_block
+
+  claim flash.geometry.pages() - frontier.room - flash.live_pages() - flash.lost_pages() < size
+
+  headers = flash.headers
+  endurance = flash.geometry.endurance
+  open = frontier.open else 0
+  sum_differs_at(headers, open, header => wasted(header, endurance), _ => 0)
+  sum_bounds(headers, _ => size, size, size)
+  prove headers.sum(header => wasted(header, endurance)) < size
+  prove headers.sum(header => wasted(header, endurance))
+    == headers.sum(_ => size) - frontier.room - flash.live_pages() - flash.lost_pages()
+}
+
+spec fn wasted(header: Header, endurance: Int) -> Int {
+  if header.erases == endurance { 0 } else { header.written - header.live }
 }

@@ -13,6 +13,12 @@ pub fn Chooser.new(samples: Count) -> Chooser { Chooser { samples, rng: random.n
 
 // Returns none only if no erase block is worth cleaning.
 pub fn Chooser.choose(edit self, flash: Flash) -> u32? {
+  claim if result is some(chosen) {
+    flash.can_recover(chosen)
+  } else {
+    every erase_block in 0..flash.headers.size { not flash.can_recover(erase_block) }
+  }
+
   count = flash.geometry.erase_blocks
   var best: u32? = none, fewest_live = flash.geometry.pages_per_erase_block
   for _ in 0..@samples {

@@ -45,3 +45,14 @@ proof fn oldest_only_forwards_its_own(notices: [Notice], name: Name) {
     oldest_only_forwards_its_own(notices[..notices.size - 1], name)
   }
 }
+
+// When nothing is worth cleaning, each page is live, erased, lost to wear or in the open erase
+// block. The reserve covers that erase block, the roots and the cleaner's own room.
+proof fn only_wear_takes_room(device: Device) {
+  require not device.can_clean()
+  claim device.room() > device.capacity - device.used - device.flash.lost_pages()
+
+  flash = device.flash
+  prove every erase_block in 0..flash.headers.size { not flash.can_recover(erase_block) }
+  every_page_is_accounted_for(device.frontier, flash)
+}
