@@ -2,7 +2,11 @@
 
 part proofs/device
 
-import ./flash { Count, Flash, Geometry }
+import ./counter { add_up }
+import ./flash {
+  Count, Flash, Geometry, an_empty_erase_block_counts_none, erase_blocks_are_apart,
+  a_live_page_is_counted,
+}
 import ./forwarding { Forwarding, ForwardingLimit, Notice, forwarded }
 import ./frontier { Frontier, every_page_is_accounted_for }
 import ./name { Name }
@@ -78,6 +82,7 @@ pub type Device {
     == @flash.geometry.pages() - 2 * @flash.geometry.pages_per_erase_block - root_count
   claim @used == @flash.named_pages() and @used <= @capacity
   claim @flash.live_pages() == @used + @root_pages.count(page => page is not none)
+  claim can_finish_cleaning(@victim, @frontier.room, @flash)
 
 // `forwarding_limit` is the most moves that can wait to be acknowledged. `samples` is the number of
 // erase blocks that the cleaner compares each time that it chooses one.
@@ -123,6 +128,8 @@ pub fn Device.geometry(self) -> Geometry { @flash.geometry }
 // It cleans first if it has to, so even a write that fails may leave new notices.
 pub fn Device.write(edit self, tag: u64, bytes: [u8]) -> Name fails WriteError {
   claim never allocates
+  claim never panics except [add_up]
+  claim terminates
   claim if succeeds {
     @block(result) is some(block) and block.tag == tag and block.bytes == bytes
   }
@@ -146,13 +153,15 @@ pub fn Device.write(edit self, tag: u64, bytes: [u8]) -> Name fails WriteError {
   if bytes.size != @flash.geometry.page_size { fail :wrong_size }
   @make_room(1)
   @used += 1
-  @counts.writes += 1
+  @counts.writes = add_up(@counts.writes, 1)
   @frontier.write(edit @flash, :named, tag, bytes)
 }
 
 // Returns a block's data without copying it, or none if the name is stale.
 pub fn Device.read(self, name: Name) -> [u8]? {
   claim never allocates
+  claim never panics
+  claim terminates
   claim if @block(name) is some(block) {
     result is some(bytes) and bytes == block.bytes
   } else {
@@ -164,6 +173,8 @@ pub fn Device.read(self, name: Name) -> [u8]? {
 
 // Returns the tag that a block was written with, or none if the name is stale.
 pub fn Device.tag(self, name: Name) -> u64? {
+  claim never panics
+  claim terminates
   claim if @block(name) is some(block) { result == block.tag } else { result is none }
 
   @flash.spares[(try @locate(name)).page].tag
@@ -173,6 +184,8 @@ pub fn Device.tag(self, name: Name) -> u64? {
 // the block stay in the queue.
 pub fn Device.free(edit self, name: Name) -> Bool {
   claim never allocates
+  claim never panics
+  claim terminates
   claim result == ((old self).block(name) is not none)
   claim result or identical(self, old self)
   claim @used == old @used - Int(result)
@@ -197,6 +210,8 @@ pub fn Device.free(edit self, name: Name) -> Bool {
 
 // Returns the name that a block has now, or none if the given name is stale.
 pub fn Device.locate(self, name: Name) -> Name? {
+  claim never panics
+  claim terminates
   claim result == if @block(name) is none { none } else { some(@destination(name)) }
 
   if @flash.holds(name) { return name }
@@ -207,6 +222,8 @@ pub fn Device.locate(self, name: Name) -> Name? {
 // Stores one page of data in a root. If it fails, the root keeps what it had.
 pub fn Device.write_root(edit self, root: Root, bytes: [u8]) fails WriteError {
   claim never allocates
+  claim never panics except [add_up]
+  claim terminates
   claim if succeeds { @root(root) is some(stored) and stored == bytes }
   claim if bytes.size != @geometry().page_size {
     fails :wrong_size
@@ -223,12 +240,14 @@ pub fn Device.write_root(edit self, root: Root, bytes: [u8]) fails WriteError {
   if bytes.size != @flash.geometry.page_size { fail :wrong_size }
   @clean_until(1)
   @clear_root(root)
-  @counts.writes += 1
+  @counts.writes = add_up(@counts.writes, 1)
   @root_pages[root] = @frontier.write(edit @flash, :root, u64(root), bytes).page
 }
 
 // Returns none if the root is empty.
 pub fn Device.read_root(self, root: Root) -> [u8]? {
+  claim never panics
+  claim terminates
   claim result == @root(root)
 
   @flash.read(try @root_pages[root])
@@ -236,6 +255,8 @@ pub fn Device.read_root(self, root: Root) -> [u8]? {
 
 pub fn Device.clear_root(edit self, root: Root) {
   claim never allocates
+  claim never panics
+  claim terminates
   claim @root(root) is none
   claim every other in 0..root_count { other == root or @root(other) == (old self).root(other) }
   claim @keeps_blocks(old self) and @keeps_notices(old self)
@@ -252,6 +273,8 @@ pub fn Device.pending(self) -> Size {
 
 // Returns a notice that hasn't been acknowledged, and leaves it in the queue. The oldest is at 0.
 pub fn Device.notice(self, position: Int = 0) -> Notice? {
+  claim never panics
+  claim terminates
   claim result == @notices().get(position)
 
   @forwarding.get(position)
@@ -261,6 +284,8 @@ pub fn Device.notice(self, position: Int = 0) -> Notice? {
 // oldest notice, since an earlier name of the same block would be forwarded through this one.
 pub fn Device.acknowledge(edit self, notice: Notice) fails NotOldest {
   claim never allocates
+  claim never panics except [add_up]
+  claim terminates
   claim succeeds == ((old self).notices().first() == notice)
   claim if succeeds { @notices() == (old self).notices()[1..] } else { identical(self, old self) }
   claim @forwarding_limit() == (old self).forwarding_limit()
@@ -291,6 +316,8 @@ pub fn Device.room(self) -> Size {
 // Cleans until this many blocks can be written with no further cleaning, and so with no moves.
 pub fn Device.make_room(edit self, blocks: Size) fails WriteError {
   claim never allocates
+  claim never panics except [add_up]
+  claim terminates
   claim if succeeds { @room() >= blocks }
   claim if @used + blocks > @capacity {
     fails :full
@@ -309,9 +336,14 @@ fn Device.clean_until(edit self, blocks: Size) fails WriteError {
   claim if succeeds { @room() >= blocks }
   claim if old @room() >= blocks { succeeds and identical(self, old self) }
   claim if fails error { @is_held_up(error, blocks) }
+  claim @has_worked(old self)
+  claim never panics except [add_up]
+  claim terminates
   claim @keeps_blocks(old self) and @keeps_notices(old self) and @keeps_roots(old self)
 
   while @room() < blocks {
+    decreases @work_left()
+
     match @clean() {
       :erased => {}
       :waiting => fail :waiting
@@ -327,9 +359,13 @@ fn Device.clean_until(edit self, blocks: Size) fails WriteError {
 // returns `:waiting`, and the next call goes on from the same page.
 pub fn Device.clean(edit self) -> Cleaning {
   claim never allocates
+  claim never panics except [add_up]
+  claim terminates
   claim @keeps_blocks(old self) and @keeps_notices(old self) and @keeps_roots(old self)
   claim if result is :waiting { @notices().size == @forwarding_limit() }
   claim if result is :nothing_to_clean { not @can_clean() }
+  claim @has_worked(old self)
+  claim if result is :erased { @work_left() < (old self).work_left() }
   claim result is :erased or @room() <= old @room()
 
   victim = @victim else {
@@ -337,27 +373,50 @@ pub fn Device.clean(edit self) -> Cleaning {
     Victim { erase_block, next_page: @flash.first_page(erase_block) }
   }
 
+  proof erase_blocks_are_apart(@flash.geometry, victim.erase_block)
+  @victim = victim
+  spec start = self
   end = @flash.first_page(victim.erase_block + 1)
   for page in victim.next_page..end {
+    invariant @victim == victim and @flash.is_unused_before(victim.erase_block, page)
+    invariant @has_worked(start)
+
     if not @evacuate(u32(page)) {
       @victim = Victim { ..victim, next_page: u32(page) }
       return :waiting
     }
   }
 
+  proof an_empty_erase_block_counts_none(@flash, victim.erase_block)
   @frontier.erase(edit @flash, victim.erase_block)
   @victim = none
-  @counts.erases += 1
+  @counts.erases = add_up(@counts.erases, 1)
   :erased
 }
 
 // Moves a page if it's live. Returns false if that has to wait for room in the forwarding table.
 fn Device.evacuate(edit self, page: u32) -> Bool {
+  proved require @victim is some(victim)
+    and @flash.erase_block_of(page) == victim.erase_block
+    and page < @flash.spares.size
+  claim if result { not @flash.is_in_use(page) }
+  claim every other in 0..@flash.spares.size {
+    if @flash.erase_block_of(other) == @flash.erase_block_of(page) and @flash.is_in_use(other) {
+      (old @flash).is_in_use(other)
+    }
+  }
+
+  claim @has_worked(old self)
+  claim never panics except [add_up]
   claim @keeps_blocks(old self) and @keeps_notices(old self) and @keeps_roots(old self)
   claim result or @notices().size == @forwarding_limit()
   claim @room() <= old @room()
 
   spare = @flash.spares[page]
+  prove if spare.use is not :unused { @flash.headers[@flash.erase_block_of(page)].live > 0 } by {
+    a_live_page_is_counted(@flash, page)
+  }
+
   match spare.use {
     :unused => return true
     :root => @root_pages[Int(spare.tag)] = @frontier.move(edit @flash, page).page
@@ -368,7 +427,7 @@ fn Device.evacuate(edit self, page: u32) -> Bool {
     }
   }
 
-  @counts.moves += 1
+  @counts.moves = add_up(@counts.moves, 1)
   true
 }
 
@@ -423,6 +482,24 @@ pub spec fn Device.is_held_up(self, error: WriteError, blocks: Int) -> Bool {
     :worn_out => not @can_clean() and @flash.lost_pages() > max(@capacity - @used - blocks, 0)
     :wrong_size | :full => false
   }
+}
+
+// A number that falls with each page that cleaning moves, and each erase. Choosing an erase block
+// takes at least one discarded page out of the first term, which outweighs the second.
+pub spec fn Device.work_left(self) -> Int {
+  claim result >= 0
+
+  discarded = @flash.spares.size - @frontier.room - @flash.live_pages()
+  if @victim is some(victim) and @flash.headers.get(victim.erase_block) is some(header) {
+    (discarded - (header.written - header.live)) * (1 << 33) + header.live + 1
+  } else {
+    discarded * (1 << 33)
+  }
+}
+
+// Cleaning has made progress for each notice that it has added.
+pub spec fn Device.has_worked(self, before: Device) -> Bool {
+  @work_left() + @notices().size <= before.work_left() + before.notices().size
 }
 
 // No name can be given out a second time.

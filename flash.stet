@@ -222,6 +222,11 @@ pub spec fn Flash.is_in_use(self, page: Int) -> Bool {
   0 <= page < @spares.size and @spares[page].use is not :unused
 }
 
+// Whether none of an erase block's pages before this one is in use.
+pub spec fn Flash.is_unused_before(self, erase_block: Int, end: Int) -> Bool {
+  every page in erase_block * @geometry.pages_per_erase_block..end { not @is_in_use(page) }
+}
+
 pub spec fn Flash.erase_block_of(self, page: Int) -> Int { page / @geometry.pages_per_erase_block }
 
 // Whether an erase block is full, has a page that's no longer in use, and can be erased again.

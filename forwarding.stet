@@ -3,6 +3,7 @@
 
 part proofs/forwarding
 
+import ./counter { add_up }
 import ./name { Name }
 
 // Says that the block with this tag has moved from one name to another.
@@ -59,7 +60,7 @@ pub fn Forwarding.push(edit self, notice: Notice) {
 
   bucket = bucket_of(notice.old_name, @buckets.size)
   @ring[@slot(@size)] = Entry { notice, earlier: @buckets[bucket] }
-  @buckets[bucket] = @oldest_number + @size
+  @buckets[bucket] = add_up(@oldest_number, @size)
   @size += 1
 }
 
@@ -68,7 +69,7 @@ pub fn Forwarding.remove_oldest(edit self) {
   claim @notices() == (old self).notices()[1..] and @limit() == (old self).limit()
 
   @oldest_slot = @slot(1)
-  @oldest_number += 1
+  @oldest_number = add_up(@oldest_number, 1)
   @size -= 1
 
   // Every other notice keeps its bucket, and moves up one position.
@@ -79,11 +80,18 @@ pub fn Forwarding.remove_oldest(edit self) {
 // Follows a name through all the moves that are in the table, and returns the last name.
 pub fn Forwarding.follow(self, name: Name) -> Name {
   claim result == forwarded(@notices(), name)
+  claim never panics
+  claim terminates
 
   var current = name
+  spec var passed = 0
   while @find(current) is some(position) {
     invariant forwarded(@notices(), current) == forwarded(@notices(), name)
+    invariant 0 <= passed <= @size
+    invariant every earlier in 0..passed { @notices()[earlier].old_name != current }
+    decreases @size - passed
 
+    spec passed = position + 1
     proof both_names_lead_to_one_place(@notices(), position)
     current = @ring[@slot(position)].notice.new_name
   }

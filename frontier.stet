@@ -34,21 +34,29 @@ pub fn Frontier.new(flash: Flash) -> Frontier {
 
 // Writes the next page.
 pub fn Frontier.write(edit self, edit flash: Flash, use: Use, tag: u64, bytes: [u8]) -> Name {
-  claim if (old self).tracks(old flash) { @tracks(flash) }
+  proved require @tracks(flash) and @room > 0
+  proved require use is not :unused and bytes.size == flash.geometry.page_size
+  claim @tracks(flash)
+  claim never panics
 
   flash.write(@advance(flash), use, tag, bytes)
 }
 
 // Moves a page to the next one.
 pub fn Frontier.move(edit self, edit flash: Flash, page: u32) -> Name {
-  claim if (old self).tracks(old flash) { @tracks(flash) }
+  proved require @tracks(flash) and @room > 0 and flash.is_in_use(page)
+  claim @tracks(flash)
+  claim never panics
 
   flash.move(page, @advance(flash))
 }
 
 // Erases an erase block, and makes it the first of the erased ones.
 pub fn Frontier.erase(edit self, edit flash: Flash, erase_block: u32) {
-  claim if (old self).tracks(old flash) { @tracks(flash) }
+  proved require @tracks(flash) and flash.can_recover(erase_block)
+  proved require flash.headers[erase_block].live == 0
+  claim @tracks(flash)
+  claim never panics
 
   flash.erase(erase_block, @first_erased)
   @first_erased = erase_block
@@ -58,13 +66,13 @@ pub fn Frontier.erase(edit self, edit flash: Flash, erase_block: u32) {
 
 // Returns the erase block for the next page, which the caller has to write.
 fn Frontier.advance(edit self, flash: Flash) -> u32 {
+  proved require @tracks(flash) and @room > 0
+
   spec size = flash.geometry.pages_per_erase_block
 
-  claim if (old self).tracks(flash) {
-    result < flash.headers.size
-      and flash.headers[result].written < size
-      and @matches(with_page_written(flash.headers, result), size)
-  }
+  claim result < flash.headers.size and flash.headers[result].written < size
+  claim @matches(with_page_written(flash.headers, result), size)
+  claim never panics
 
   erase_block = @open else {
     first = @first_erased else panic("a page is only written when there's room for it")

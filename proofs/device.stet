@@ -37,6 +37,16 @@ spec fn roots_match_flash(root_pages: [u32?], flash: Flash) -> Bool {
     }
 }
 
+// There's room to move every live page of the victim, or of any erase block that may be chosen.
+spec fn can_finish_cleaning(chosen: Victim?, room: Int, flash: Flash) -> Bool {
+  size = flash.geometry.pages_per_erase_block
+  victim = chosen else return room >= size - 1
+  flash.can_recover(victim.erase_block)
+    and room >= flash.headers[victim.erase_block].live
+    and 0 <= victim.next_page - victim.erase_block * size < size
+    and flash.is_unused_before(victim.erase_block, victim.next_page)
+}
+
 proof fn oldest_only_forwards_its_own(notices: [Notice], name: Name) {
   require notices.size > 0
   claim name == notices[0].old_name or forwarded(notices, name) == forwarded(notices[1..], name)

@@ -60,3 +60,12 @@ pub proof fn a_live_page_is_counted(flash: Flash, page: Int) {
   erase_block = flash.erase_block_of(page)
   one_page_changes(flash.geometry, flash.spares, erase_block, page, flash.spares[page])
 }
+
+pub proof fn an_empty_erase_block_counts_none(flash: Flash, erase_block: Int) {
+  require 0 <= erase_block < flash.headers.size
+  require flash.is_unused_before(
+    erase_block,
+    (erase_block + 1) * flash.geometry.pages_per_erase_block,
+  )
+  claim flash.headers[erase_block].live == 0
+}
