@@ -7,7 +7,7 @@ import ./flash {
   Count, Flash, Geometry, an_empty_erase_block_counts_none, erase_blocks_are_apart,
   a_live_page_is_counted,
 }
-import ./forwarding { Forwarding, ForwardingLimit, Notice, forwarded }
+import ./forwarding { Forwarding, ForwardingLimit, Notice, both_names_lead_to_one_place, forwarded }
 import ./frontier { Frontier, every_page_is_accounted_for }
 import ./name { Name }
 import ./victim { Chooser }
@@ -80,7 +80,7 @@ pub type Device {
   claim @frontier.tracks(@flash)
   claim @capacity
     == @flash.geometry.pages() - 2 * @flash.geometry.pages_per_erase_block - root_count
-  claim @used == @flash.named_pages() and @used <= @capacity
+  claim @used == @flash.named_pages() and @used <= @capacity and @capacity > 0
   claim @flash.live_pages() == @used + @root_pages.count(page => page is not none)
   claim can_finish_cleaning(@victim, @frontier.room, @flash)
 
@@ -147,7 +147,12 @@ pub fn Device.write(edit self, tag: u64, bytes: [u8]) -> Name fails WriteError {
   }
 
   claim @used == old @used + Int(succeeds)
+  claim if fails { @has_worked(old self) }
   claim if succeeds { @has_given(result) and not (old self).has_given(result) }
+  claim if succeeds {
+    every other: Name { (@destination(other) == result) == (other == result) }
+  }
+
   claim @keeps_blocks(old self) and @keeps_notices(old self) and @keeps_roots(old self)
 
   if bytes.size != @flash.geometry.page_size { fail :wrong_size }
@@ -276,6 +281,18 @@ pub fn Device.notice(self, position: Int = 0) -> Notice? {
   claim never panics
   claim terminates
   claim result == @notices().get(position)
+  claim if result is some(notice) {
+    notice.old_name != notice.new_name
+      and notice.old_name.cycle > 0
+      and @block(notice.new_name) == @block(notice.old_name)
+      and (if @block(notice.old_name) is some(block) { block.tag == notice.tag })
+  }
+
+  prove if @notices().get(position) is some(notice) {
+    @destination(notice.old_name) == @destination(notice.new_name)
+  } by {
+    both_names_lead_to_one_place(@notices(), position)
+  }
 
   @forwarding.get(position)
 }
@@ -289,6 +306,7 @@ pub fn Device.acknowledge(edit self, notice: Notice) fails NotOldest {
   claim succeeds == ((old self).notices().first() == notice)
   claim if succeeds { @notices() == (old self).notices()[1..] } else { identical(self, old self) }
   claim @forwarding_limit() == (old self).forwarding_limit()
+  claim @work_left() == (old self).work_left() and @room() == old @room()
 
   // The old name becomes stale, and no other name is affected.
   claim if succeeds { @block(notice.old_name) is none }
@@ -326,6 +344,7 @@ pub fn Device.make_room(edit self, blocks: Size) fails WriteError {
   }
 
   claim @keeps_blocks(old self) and @keeps_notices(old self) and @keeps_roots(old self)
+  claim @has_worked(old self)
 
   if blocks > @capacity - @used { fail :full }
   @clean_until(blocks)
@@ -452,7 +471,7 @@ pub spec fn Device.destination(self, name: Name) -> Name { forwarded(@notices(),
 
 // The block that a name refers to, if any.
 pub spec fn Device.block(self, name: Name) -> Block? {
-  claim result is none or @has_given(name)
+  claim result is none or (@has_given(name) and name.cycle > 0)
 
   place = @destination(name)
   if place.page < @flash.spares.size and @flash.holds(place) {

@@ -51,6 +51,7 @@ pub type Flash {
     header.live <= header.written <= @geometry.pages_per_erase_block
       and header.erases <= @geometry.endurance
   }
+  claim every spare in @spares { spare.use is :unused or spare.cycle > 0 }
   claim every erase_block, header in @headers {
     header.describes(spares_of(@geometry, @spares, erase_block))
   }

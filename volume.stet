@@ -5,6 +5,7 @@
 // - Root 0 has `magic`, the volume's size in 32 bits, and the name of the map's first page.
 // - Each page of the map has the name of the next page, and then as many blocks' names as fit.
 
+import ./counter { add_up }
 import ./device { Cleaning, Device, Root, WriteError }
 import ./name { Name }
 
@@ -39,10 +40,19 @@ pub VolumeError is Shown {
 // The volume owns its device, so that nobody else can acknowledge its notices. Each block's tag is
 // its number.
 pub type Volume { pub readonly device: Device, names: List<Name> }
+  claim fits(@names.size, @device)
+  claim owns_blocks(@names, @device)
+  claim every method { @size() == old @size() and @device.keeps_roots(old @device) }
 
 // The most blocks that a volume on this device can have. It leaves room to save the map and its
 // root, which is also room to write a block's new data before its old data is freed.
 pub fn Volume.max_size(device: Device) -> Size {
+  claim if device.geometry().page_size >= min_page_size {
+    every size: Size { fits(size, device) == (size <= result) }
+  }
+
+  claim never panics
+
   if device.geometry().page_size < min_page_size { return 0 }
   pages = device.capacity - 1
   pages - pages.ceil_div(names_per_page(device) + 1)
@@ -51,6 +61,14 @@ pub fn Volume.max_size(device: Device) -> Size {
 fn names_per_page(device: Device) -> Int { device.geometry().page_size / name_size - 1 }
 
 pub fn Volume.new(take device: Device, size: Size) -> Volume fails VolumeError {
+  claim succeeds
+    == (fits(size, old device) and old device.used == 0 and (old device).root(map_root) is none)
+  claim if succeeds {
+    result.size() == size and every block in 0..size { result.contents(block) is none }
+  }
+
+  claim never panics
+
   if device.geometry().page_size < min_page_size { fail :small_pages }
   if size > Volume.max_size(device) { fail :too_large }
   if device.used > 0 or device.read_root(map_root) is not none { fail :in_use }
@@ -62,6 +80,9 @@ pub fn Volume.size(self) -> Size { @names.size }
 // Returns none if the block was never written, or has been trimmed.
 pub fn Volume.read(self, block: Int) -> [u8]? {
   require 0 <= block < @size()
+  claim result == @contents(block)
+  claim never panics
+  claim terminates
 
   if @names[block] == unwritten { return none }
   @device.read(@names[block]) else panic("a name works until its move is acknowledged")
@@ -71,15 +92,30 @@ pub fn Volume.read(self, block: Int) -> [u8]? {
 // keeps what it had.
 pub fn Volume.write(edit self, block: Int, bytes: [u8]) fails WriteError {
   require 0 <= block < @size()
+  claim if succeeds { @contents(block) is some(stored) and stored == bytes }
+  claim every other in 0..@size() {
+    (succeeds and other == block) or @contents(other) == (old self).contents(other)
+  }
+
+  claim if bytes.size != @device.geometry().page_size {
+    fails :wrong_size
+  } else if fails error {
+    error is :worn_out and @device.is_held_up(error, 1)
+  }
+
+  claim never panics except [add_up]
+  claim terminates
 
   loop {
+    invariant @keeps_contents(old self)
+    decreases @work_left()
+
     name = @device.write(u64(block), bytes) catch :waiting {
       @repair()
       continue
     }
 
-    @trim(block)
-    @names[block] = name
+    free_replaced(edit @device, replace(edit @names[block], name))
     return
   }
 }
@@ -87,9 +123,20 @@ pub fn Volume.write(edit self, block: Int, bytes: [u8]) fails WriteError {
 // Frees a block's data, so that the cleaner doesn't have to move it.
 pub fn Volume.trim(edit self, block: Int) {
   require 0 <= block < @size()
+  claim @contents(block) is none
+  claim every other in 0..@size() {
+    other == block or @contents(other) == (old self).contents(other)
+  }
 
-  name = replace(edit @names[block], unwritten)
-  if name != unwritten and not @device.free(name) {
+  claim never panics
+  claim terminates
+
+  free_replaced(edit @device, replace(edit @names[block], unwritten))
+}
+
+// Frees the data that an entry of the map used to lead to.
+inline fn free_replaced(edit device: Device, name: Name) {
+  if name != unwritten and not device.free(name) {
     panic("a name works until its move is acknowledged")
   }
 }
@@ -97,7 +144,15 @@ pub fn Volume.trim(edit self, block: Int) {
 // Repairs the map from every waiting notice, and acknowledges them. `write` does this when the
 // device is waiting, so calling it only changes when the work is done.
 pub fn Volume.repair(edit self) {
+  claim @keeps_contents(old self) and @device.notices().size == 0
+  claim @device.work_left() == (old @device).work_left() and @device.room() == old @device.room()
+  claim never panics except [add_up]
+  claim terminates
+
   while @device.notice() is some(notice) {
+    invariant @keeps_contents(old self)
+    decreases @device.notices().size
+
     // If the names differ, the block was replaced or trimmed after it moved.
     if notice.tag < @names.size and @names[Int(notice.tag)] == notice.old_name {
       @names[Int(notice.tag)] = notice.new_name
@@ -109,7 +164,13 @@ pub fn Volume.repair(edit self) {
 
 // Has the device clean one erase block, as it might when idle. It doesn't repair the map, so it may
 // return `:waiting`.
-pub fn Volume.clean(edit self) -> Cleaning { @device.clean() }
+pub fn Volume.clean(edit self) -> Cleaning {
+  claim @keeps_contents(old self)
+  claim never panics except [add_up]
+  claim terminates
+
+  @device.clean()
+}
 
 // Saves the map on the device, and gives the device back. It fails only with `:worn_out`.
 //
@@ -161,11 +222,17 @@ pub fn Volume.open(take device: Device) -> Volume fails VolumeError {
   var next = Name.from_bits(root.load_le64(8)), names = List<Name>(), stored = 0
   names.reserve(size)
   while names.size < size {
+    invariant names.size <= size and leads_to_blocks(names, device)
+    invariant stored == names.count(name => name != unwritten)
+
     page_name = next
     page = device.read(page_name) else fail :damaged
     if device.tag(page_name) != map_tag { fail :damaged }
     next = Name.from_bits(page.load_le64(0))
     for at in 0..min(names_per_page(device), size - names.size) {
+      invariant leads_to_blocks(names, device)
+      invariant stored == names.count(name => name != unwritten)
+
       name = Name.from_bits(page.load_le64((at + 1) * name_size))
       if name != unwritten {
         if device.tag(name) != u64(names.size) { fail :damaged }
@@ -182,3 +249,39 @@ pub fn Volume.open(take device: Device) -> Volume fails VolumeError {
   device.clear_root(map_root)
   Volume { device, names }
 }
+
+// The claims above are written in terms of these definitions, which are never compiled.
+
+// The data that a block has, if any.
+pub spec fn Volume.contents(self, block: Int) -> [u8]? {
+  if @names.get(block) is some(name) and @device.block(name) is some(stored) {
+    stored.bytes
+  } else {
+    none
+  }
+}
+
+pub spec fn Volume.keeps_contents(self, before: Volume) -> Bool {
+  @size() == before.size()
+    and every block in 0..@size() { @contents(block) == before.contents(block) }
+}
+
+// Whether the device has the capacity for this many blocks, their saved map and one more page.
+spec fn fits(size: Int, device: Device) -> Bool {
+  device.geometry().page_size >= min_page_size
+    and size + size.ceil_div(names_per_page(device)) < device.capacity
+}
+
+// Each name leads to a block that's tagged with its number, and the device has no other blocks.
+spec fn owns_blocks(names: [Name], device: Device) -> Bool {
+  device.used == names.count(name => name != unwritten) and leads_to_blocks(names, device)
+}
+
+spec fn leads_to_blocks(names: [Name], device: Device) -> Bool {
+  every block, name in names {
+    name == unwritten or (device.block(name) is some(stored) and stored.tag == block)
+  }
+}
+
+// A number that falls each time that the device has to wait and the map is repaired.
+spec fn Volume.work_left(self) -> Int { 2 * @device.work_left() + @device.notices().size }

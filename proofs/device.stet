@@ -5,7 +5,8 @@ part of device
 // Both names in a notice have been used, and the block has left the old one.
 spec fn forwards_only_old_names(notices: [Notice], flash: Flash) -> Bool {
   every notice in notices {
-    flash.has_given(notice.old_name)
+    notice.old_name.cycle > 0
+      and flash.has_given(notice.old_name)
       and flash.has_given(notice.new_name)
       and not flash.holds(notice.old_name)
   }
