@@ -148,6 +148,7 @@ pub fn Device.write(edit self, tag: u64, bytes: [u8]) -> Name fails WriteError {
 
   claim @used == old @used + Int(succeeds)
   claim if fails { @has_worked(old self) }
+  claim if succeeds and old @room() > 0 { @room() == old @room() - 1 }
   claim if succeeds { @has_given(result) and not (old self).has_given(result) }
   claim if succeeds {
     every other: Name { (@destination(other) == result) == (other == result) }
@@ -236,6 +237,7 @@ pub fn Device.write_root(edit self, root: Root, bytes: [u8]) fails WriteError {
     @is_held_up(error, 1)
   }
 
+  claim if bytes.size == @geometry().page_size and old @room() > 0 { succeeds }
   claim every other in 0..root_count {
     (succeeds and other == root) or @root(other) == (old self).root(other)
   }
@@ -472,6 +474,7 @@ pub spec fn Device.destination(self, name: Name) -> Name { forwarded(@notices(),
 // The block that a name refers to, if any.
 pub spec fn Device.block(self, name: Name) -> Block? {
   claim result is none or (@has_given(name) and name.cycle > 0)
+  claim if result is some(block) { block.bytes.size == @flash.geometry.page_size }
 
   place = @destination(name)
   if place.page < @flash.spares.size and @flash.holds(place) {

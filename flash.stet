@@ -181,6 +181,8 @@ pub fn Flash.erase(edit self, erase_block: u32, next_erased: u32?) {
 // The claims above are written in terms of these definitions, which are never compiled.
 
 pub spec fn Flash.bytes_at(self, page: Int) -> [u8] {
+  claim if 0 <= page < @spares.size { result.size == @geometry.page_size }
+
   start = page * @geometry.page_size
   if 0 <= start and start + @geometry.page_size <= @contents.size {
     @contents[start..start + @geometry.page_size]

@@ -5,8 +5,11 @@
 // - Root 0 has `magic`, the volume's size in 32 bits, and the name of the map's first page.
 // - Each page of the map has the name of the next page, and then as many blocks' names as fit.
 
+part proofs/volume
+
 import ./counter { add_up }
 import ./device { Cleaning, Device, Root, WriteError }
+import ./flash { Count }
 import ./name { Name }
 
 // No write is ever given this name.
@@ -177,12 +180,38 @@ pub fn Volume.clean(edit self) -> Cleaning {
 // The device may go on cleaning. As long as nobody acknowledges its notices, the saved names keep
 // working, and `open` will find everything.
 pub fn Volume.close(take self) -> Device fails WriteError {
-  per_page = names_per_page(@device)
-  map_pages = @names.size.ceil_div(per_page)
+  claim if succeeds { (old self).is_saved_on(result) }
+  claim if fails error { error is :worn_out and Volume.make_room_for_map failed _ }
+  claim never panics except [add_up]
+  claim terminates
 
-  // All the cleaning comes first, because a repair couldn't reach names that were already saved.
+  @make_room_for_map()
+  first = write_map(edit @device, @names)
+  spec before = @device
+  @device.write_root(map_root, root_page(@device.geometry().page_size, u32(@names.size), first))
+  proof a_map_is_kept(before, @device, first, @names.size)
+  @device
+}
+
+// All the cleaning comes first, because a repair couldn't reach names that were already saved.
+fn Volume.make_room_for_map(edit self) fails WriteError {
+  spec needed = map_pages(old @size(), old @device) + 1
+
+  claim @keeps_contents(old self)
+  claim if fails error {
+    error is :worn_out and @device.is_held_up(error, needed)
+  } else {
+    @device.room() >= needed
+  }
+
+  claim never panics except [add_up]
+  claim terminates
+
   loop {
-    @device.make_room(map_pages + 1) catch :waiting {
+    invariant @keeps_contents(old self)
+    decreases @work_left()
+
+    @device.make_room(@names.size.ceil_div(names_per_page(@device)) + 1) catch :waiting {
       @repair()
       continue
     }
@@ -191,25 +220,67 @@ pub fn Volume.close(take self) -> Device fails WriteError {
   }
 
   @repair()
+}
 
-  // The last page is written first, since a page has no name until it's been written.
-  var page = List.filled(@device.geometry().page_size, u8(0)), next = unwritten
-  for index in reverse 0..map_pages {
-    page.fill(0)
-    page.store_le64(0, next.bits())
-    for at, name in @names[index * per_page..].first_items(per_page) {
-      page.store_le64((at + 1) * name_size, name.bits())
-    }
+// Returns the name of the map's first page. The last is written first, since a page has no name
+// until it's been written.
+fn write_map(edit device: Device, names: [Name]) -> Name fails WriteError {
+  proved require fits(names.size, device) and device.used <= names.size
+  proved require device.room() > map_pages(names.size, device)
+  claim succeeds and listed(device, result, names.size) is some(saved) and saved == names
+  claim device.used == old device.used + map_pages(names.size, device) and device.room() > 0
+  claim device.keeps_blocks(old device) and device.keeps_roots(old device)
+  claim never panics except [add_up]
+  claim terminates
 
-    next = @device.write(map_tag, page)
+  per_page = names_per_page(device)
+  var page = List.filled(device.geometry().page_size, u8(0)), next = unwritten
+  for index in reverse 0..names.size.ceil_div(per_page) {
+    spec done = names[min(index * per_page, names.size)..]
+
+    invariant listed(device, next, done.size) is some(saved) and saved == done
+    invariant device.used + index == old device.used + map_pages(names.size, device)
+    invariant device.room() > index
+    invariant device.keeps_blocks(old device) and device.keeps_roots(old device)
+
+    spec before = device
+    spec link = next
+    rest = names[index * per_page..]
+    fill_map_page(edit page, next, rest.first_items(per_page))
+    next = device.write(map_tag, page)
+    proof a_map_is_kept(before, device, link, max(rest.size - per_page, 0))
+    proof a_page_extends_the_map(device, next, rest)
   }
 
+  next
+}
+
+fn fill_map_page(edit page: [u8], next: Name, names: [Name]) {
+  require (names.size + 1) * name_size <= page.size
+  claim name_at(page, 0) == next and every at, name in names { name_at(page, at + 1) == name }
+  claim never panics
+
   page.fill(0)
+  page.store_le64(0, next.bits())
+  for at, name in names {
+    invariant name_at(page, 0) == next
+    invariant every done in 0..at { name_at(page, done + 1) == names[done] }
+
+    page.store_le64((at + 1) * name_size, name.bits())
+  }
+}
+
+fn root_page(page_size: Count, size: u32, first: Name) -> List<u8> {
+  require page_size >= min_page_size
+  claim result.size == page_size and result.starts_with(magic)
+  claim result.load_le32(4) == size and name_at(result, 1) == first
+  claim never panics
+
+  var page = List.filled(page_size, u8(0))
   page[..magic.size].copy_from(magic)
-  page.store_le32(4, u32(@names.size))
-  page.store_le64(8, next.bits())
-  @device.write_root(map_root, page)
-  @device
+  page.store_le32(4, size)
+  page.store_le64(8, first.bits())
+  page
 }
 
 // Finds a closed volume from its root, and takes its map back into memory.
@@ -253,13 +324,9 @@ pub fn Volume.open(take device: Device) -> Volume fails VolumeError {
 // The claims above are written in terms of these definitions, which are never compiled.
 
 // The data that a block has, if any.
-pub spec fn Volume.contents(self, block: Int) -> [u8]? {
-  if @names.get(block) is some(name) and @device.block(name) is some(stored) {
-    stored.bytes
-  } else {
-    none
-  }
-}
+pub spec fn Volume.contents(self, block: Int) -> [u8]? { data_of(try @names.get(block), @device) }
+
+spec fn data_of(name: Name, device: Device) -> [u8]? { (try device.block(name)).bytes }
 
 pub spec fn Volume.keeps_contents(self, before: Volume) -> Bool {
   @size() == before.size()
@@ -272,16 +339,18 @@ spec fn fits(size: Int, device: Device) -> Bool {
     and size + size.ceil_div(names_per_page(device)) < device.capacity
 }
 
-// Each name leads to a block that's tagged with its number, and the device has no other blocks.
-spec fn owns_blocks(names: [Name], device: Device) -> Bool {
-  device.used == names.count(name => name != unwritten) and leads_to_blocks(names, device)
+// Whether the device has a saved map, each block that it lists, and no others.
+pub spec fn has_closed_volume(device: Device) -> Bool {
+  saved_names(device) is some(names)
+    and fits(names.size, device)
+    and leads_to_blocks(names, device)
+    and device.used == names.count(name => name != unwritten) + map_pages(names.size, device)
 }
 
-spec fn leads_to_blocks(names: [Name], device: Device) -> Bool {
-  every block, name in names {
-    name == unwritten or (device.block(name) is some(stored) and stored.tag == block)
-  }
+// Whether the device has a closed volume with this one's size and contents.
+pub spec fn Volume.is_saved_on(self, device: Device) -> Bool {
+  has_closed_volume(device)
+    and saved_names(device) is some(names)
+    and names.size == @size()
+    and every block, name in names { data_of(name, device) == @contents(block) }
 }
-
-// A number that falls each time that the device has to wait and the map is repaired.
-spec fn Volume.work_left(self) -> Int { 2 * @device.work_left() + @device.notices().size }
