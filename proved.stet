@@ -1,9 +1,11 @@
 // The promises of SPEC.md that are about any number of calls. Each is a function that makes those
 // calls on the real device. The package's users can't import this file.
 
-import ./device { Device, Root }
+import ./counter { add_up }
+import ./device { Device, Root, WriteError }
 import ./forwarding { Notice, both_names_lead_to_one_place }
 import ./name { Name }
+import ./volume { Volume, a_closed_volume_is_kept }
 
 // Every call that can change a device.
 pub type Call =
@@ -83,4 +85,23 @@ pub proof fn a_notice_has_its_blocks_tag(device: Device, position: Int) {
   claim if device.notice(position) is some(notice) and device.tag(notice.old_name) is some(tag) {
     notice.tag == tag
   }
+}
+
+// A volume that was closed can always be opened, however much the device has cleaned without it,
+// and every block is as it was.
+pub fn reopened(volume: Volume, cleanings: Size) -> Volume fails WriteError {
+  claim if succeeds { result.keeps_contents(volume) } else { fails :worn_out }
+  claim never panics except [add_up]
+  claim terminates
+
+  var device = (copy volume).close()
+  for _ in 0..cleanings {
+    invariant volume.is_saved_on(device)
+
+    spec before = device
+    _ = device.clean()
+    proof a_closed_volume_is_kept(volume, before, device)
+  }
+
+  Volume.open(device) catch _ { never }
 }

@@ -180,7 +180,10 @@ pub fn Volume.clean(edit self) -> Cleaning {
 // The device may go on cleaning. As long as nobody acknowledges its notices, the saved names keep
 // working, and `open` will find everything.
 pub fn Volume.close(take self) -> Device fails WriteError {
-  claim if succeeds { (old self).is_saved_on(result) }
+  claim if succeeds {
+    (old self).is_saved_on(result) and keeps_other_roots(old @device, result)
+  }
+
   claim if fails error { error is :worn_out and Volume.make_room_for_map failed _ }
   claim never panics except [add_up]
   claim terminates
@@ -285,40 +288,78 @@ fn root_page(page_size: Count, size: u32, first: Name) -> List<u8> {
 
 // Finds a closed volume from its root, and takes its map back into memory.
 pub fn Volume.open(take device: Device) -> Volume fails VolumeError {
+  claim if has_closed_volume(old device) { succeeds and result.is_saved_on(old device) }
+  claim if succeeds { keeps_other_roots(old device, result.device) }
+  claim never panics
+  claim terminates
+
   root = device.read_root(map_root) else fail :no_volume
   if root.size < min_page_size or not root.starts_with(magic) { fail :no_volume }
   size = Int(root.load_le32(4))
   if size > Volume.max_size(device) { fail :damaged }
 
-  var next = Name.from_bits(root.load_le64(8)), names = List<Name>(), stored = 0
-  names.reserve(size)
-  while names.size < size {
-    invariant names.size <= size and leads_to_blocks(names, device)
-    invariant stored == names.count(name => name != unwritten)
+  names = take_map(edit device, Name.from_bits(root.load_le64(8)), size)
+  for block, name in names {
+    invariant leads_to_blocks(names[..block], device)
 
-    page_name = next
-    page = device.read(page_name) else fail :damaged
-    if device.tag(page_name) != map_tag { fail :damaged }
-    next = Name.from_bits(page.load_le64(0))
-    for at in 0..min(names_per_page(device), size - names.size) {
-      invariant leads_to_blocks(names, device)
-      invariant stored == names.count(name => name != unwritten)
-
-      name = Name.from_bits(page.load_le64((at + 1) * name_size))
-      if name != unwritten {
-        if device.tag(name) != u64(names.size) { fail :damaged }
-        stored += 1
-      }
-
-      names.push(name)
-    }
-
-    _ = device.free(page_name)
+    if name != unwritten and device.tag(name) != u64(block) { fail :damaged }
   }
 
-  if device.used != stored { fail :in_use }
+  if device.used != names.count(name => name != unwritten) { fail :in_use }
   device.clear_root(map_root)
   Volume { device, names }
+}
+
+// Reads the saved map into memory, and frees its pages.
+fn take_map(edit device: Device, first: Name, size: Size) -> List<Name> fails VolumeError {
+  proved require fits(size, device)
+
+  spec whole = listed(old device, first, size)
+
+  claim if whole is some(saved) { succeeds and result == saved }
+  claim if succeeds {
+    result.size == size and device.used == old device.used - map_pages(size, device)
+  }
+
+  claim keeps_data(old device, device) and device.keeps_roots(old device)
+  claim never panics
+  claim terminates
+
+  var next = first, names = List<Name>()
+  names.reserve(size)
+  while names.size < size {
+    invariant names.size <= size
+      and keeps_data(old device, device)
+      and device.keeps_roots(old device)
+    invariant device.used - map_pages(size - names.size, device)
+      == old device.used - map_pages(size, device)
+    invariant if whole is some(saved) {
+      listed(device, next, size - names.size) is some(rest) and saved == names + rest
+    }
+
+    decreases size - names.size
+
+    spec before = device
+    spec done = names
+    link = next
+    page = device.read(link) else fail :damaged
+    if device.tag(link) != map_tag { fail :damaged }
+    next = Name.from_bits(page.load_le64(0))
+    for at in 0..min(names_per_page(device), size - names.size) {
+      invariant names == done + names_in(page, at)
+
+      names.push(Name.from_bits(page.load_le64((at + 1) * name_size)))
+    }
+
+    _ = device.free(link)
+    prove if whole is not none {
+      listed(device, next, size - names.size) == listed(before, next, size - names.size)
+    } by {
+      later_pages_are_kept(before, device, link, size - done.size, next, size - names.size)
+    }
+  }
+
+  names
 }
 
 // The claims above are written in terms of these definitions, which are never compiled.
@@ -337,6 +378,10 @@ pub spec fn Volume.keeps_contents(self, before: Volume) -> Bool {
 spec fn fits(size: Int, device: Device) -> Bool {
   device.geometry().page_size >= min_page_size
     and size + size.ceil_div(names_per_page(device)) < device.capacity
+}
+
+spec fn keeps_other_roots(before: Device, after: Device) -> Bool {
+  every root: Root { root == map_root or after.root(root) == before.root(root) }
 }
 
 // Whether the device has a saved map, each block that it lists, and no others.

@@ -79,3 +79,59 @@ proof fn a_map_is_kept(before: Device, after: Device, link: Name, count: Int) {
     a_map_is_kept(before, after, name_at(page.bytes, 0), count - min(count, names_per_page(before)))
   }
 }
+
+// No block has changed, apart from pages of the map.
+spec fn keeps_data(before: Device, after: Device) -> Bool {
+  every name: Name {
+    if before.block(name) is some(block) and block.tag != map_tag { after.block(name) == block }
+  }
+}
+
+// Two pages of a map always differ, since their links are at different distances from its end.
+proof fn map_pages_differ(device: Device, first: Name, total: Int, later: Name, count: Int) {
+  require listed(device, first, total) is not none, listed(device, later, count) is not none
+  require 0 < count <= total - names_per_page(device)
+  decreases count
+  claim device.block(first) != device.block(later)
+
+  per_page = names_per_page(device)
+  if count > per_page and device.block(first) is some(page) and device.block(later) == page {
+    next = name_at(page.bytes, 0)
+    map_pages_differ(device, next, total - per_page, next, count - per_page)
+  }
+}
+
+// Freeing the first page of a map leaves the rest of it alone.
+proof fn later_pages_are_kept(
+  before: Device,
+  after: Device,
+  first: Name,
+  total: Int,
+  later: Name,
+  count: Int,
+) {
+  require listed(before, first, total) is not none, listed(before, later, count) is not none
+  require count <= max(total - names_per_page(before), 0), after.geometry() == before.geometry()
+  require every name: Name {
+    before.block(name) == before.block(first) or after.block(name) == before.block(name)
+  }
+
+  decreases max(count, 0)
+  claim listed(after, later, count) == listed(before, later, count)
+
+  if count > 0 and before.block(later) is some(page) {
+    map_pages_differ(before, first, total, later, count)
+    left = count - min(count, names_per_page(before))
+    later_pages_are_kept(before, after, first, total, name_at(page.bytes, 0), left)
+  }
+}
+
+pub proof fn a_closed_volume_is_kept(volume: Volume, before: Device, after: Device) {
+  require volume.is_saved_on(before), after.keeps_blocks(before), after.keeps_roots(before)
+  require after.geometry() == before.geometry(), after.used == before.used
+  claim volume.is_saved_on(after)
+
+  if before.root(map_root) is some(root) {
+    a_map_is_kept(before, after, name_at(root, 1), root.load_le32(4))
+  }
+}
