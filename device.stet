@@ -454,8 +454,16 @@ fn Device.evacuate(edit self, page: u32) -> Bool {
 
 // How many times the most worn erase block has been erased. It reads every header on the flash.
 pub fn Device.most_erases(self) -> Int {
+  claim any header in @flash.headers { header.erases == result }
+  claim every header in @flash.headers { header.erases <= result }
+
   var most = 0
-  for header in @flash.headers { most = max(most, Int(header.erases)) }
+  for header in @flash.headers {
+    invariant most == 0 or any worn in @flash.headers { worn.erases == most }
+
+    most = max(most, Int(header.erases))
+  }
+
   most
 }
 
@@ -496,12 +504,14 @@ pub spec fn Device.can_clean(self) -> Bool {
   any erase_block in 0..@flash.headers.size { @flash.can_recover(erase_block) }
 }
 
+pub spec fn Device.lost_pages(self) -> Int { @flash.lost_pages() }
+
 // Whether this error is a true reason for having no room for this many blocks. Flash is only worn
 // out once it has lost so many pages that they wouldn't fit in what's left of its capacity.
 pub spec fn Device.is_held_up(self, error: WriteError, blocks: Int) -> Bool {
   @room() < blocks and match error {
     :waiting => @notices().size == @forwarding_limit()
-    :worn_out => not @can_clean() and @flash.lost_pages() > max(@capacity - @used - blocks, 0)
+    :worn_out => not @can_clean() and @lost_pages() > max(@capacity - @used - blocks, 0)
     :wrong_size | :full => false
   }
 }

@@ -1,5 +1,5 @@
 // The promises of SPEC.md that are about any number of calls. Each is a function that makes those
-// calls on the real device. The package's users can't import this file.
+// calls on the real device or volume. The package's users can't import this file.
 
 import ./counter { add_up }
 import ./device { Device, Root, WriteError }
@@ -87,6 +87,43 @@ pub proof fn a_notice_has_its_blocks_tag(device: Device, position: Int) {
   }
 }
 
+// Only a write or a free changes the number of blocks, and nothing changes the room for them.
+pub fn keeps_its_size(edit device: Device, call: Call) {
+  claim call is :write(_, _) | :free(_) or device.used == old device.used
+  claim device.capacity == old device.capacity and device.geometry() == (old device).geometry()
+
+  make_call(edit device, call)
+}
+
+// A host that's within the capacity only has to acknowledge its notices, and its write goes
+// through, unless wear has taken more pages than the capacity has left.
+pub fn can_keep_writing(edit device: Device, tag: u64, bytes: [u8]) -> Name fails WriteError {
+  require bytes.size == device.geometry().page_size, device.used < device.capacity
+  claim if succeeds {
+    device.read(result) == bytes
+  } else {
+    fails :worn_out and device.lost_pages() >= device.capacity - device.used
+  }
+
+  claim never panics except [add_up]
+  claim terminates
+
+  loop {
+    invariant device.used < device.capacity
+    decreases 2 * device.work_left() + device.notices().size
+
+    return device.write(tag, bytes) catch :waiting {
+      device.acknowledge(device.notice() else never) catch _ { never }
+      continue
+    }
+  }
+}
+
+// No page is lost until some erase block has been erased as often as it can be.
+pub proof fn only_wear_loses_pages(device: Device) {
+  claim if device.lost_pages() > 0 { device.most_erases() == device.geometry().endurance }
+}
+
 // A volume that was closed can always be opened, however much the device has cleaned without it,
 // and every block is as it was.
 pub fn reopened(volume: Volume, cleanings: Size) -> Volume fails WriteError {
@@ -104,4 +141,36 @@ pub fn reopened(volume: Volume, cleanings: Size) -> Volume fails WriteError {
   }
 
   Volume.open(device) catch _ { never }
+}
+
+// Every call that can change a volume. A block number outside the volume is skipped.
+pub type VolumeCall = write(Size, List<u8>) | trim(Size) | repair | clean | reopen(Size)
+
+// Returns the last thing that was written to a block, and claims that it's what the block reads as.
+pub fn gives_the_last_write(edit volume: Volume, block: Size, calls: [VolumeCall]) -> List<u8>? {
+  require block < volume.size()
+  claim volume.read(block) == result
+  claim never panics except [add_up]
+  claim terminates
+
+  var last = volume.read(block).map(bytes => copy bytes)
+  for call in calls {
+    invariant volume.size() == old volume.size() and volume.contents(block) == last
+
+    match call {
+      :write(at, bytes) => if at < volume.size() {
+        volume.write(at, bytes) catch _ { continue }
+        if at == block { last = bytes }
+      }
+      :trim(at) => if at < volume.size() {
+        volume.trim(at)
+        if at == block { last = none }
+      }
+      :repair => volume.repair()
+      :clean => _ = volume.clean()
+      :reopen(cleanings) => volume = reopened(volume, cleanings) catch _ { continue }
+    }
+  }
+
+  last
 }
