@@ -87,7 +87,6 @@ pub fn Forwarding.follow(self, name: Name) -> Name {
   spec var passed = 0
   while @find(current) is some(position) {
     invariant forwarded(@notices(), current) == forwarded(@notices(), name)
-    invariant 0 <= passed <= @size
     invariant every earlier in 0..passed { @notices()[earlier].old_name != current }
     decreases @size - passed
 

@@ -20,9 +20,7 @@ pub fn Frontier.new(flash: Flash) -> Frontier {
   claim result.room == flash.geometry.pages()
 
   spec size = flash.geometry.pages_per_erase_block
-  prove if flash.is_new() { erased_pages(flash.headers, size) == flash.geometry.pages() } by {
-    sum_bounds(flash.headers, header => size - header.written, size, size)
-  }
+  prove if flash.is_new() { erased_pages(flash.headers, size) == flash.geometry.pages() }
 
   Frontier {
     open: none,
@@ -122,10 +120,12 @@ pub proof fn every_page_is_accounted_for(frontier: Frontier, flash: Flash) {
 
   headers = flash.headers
   endurance = flash.geometry.endurance
-  open = frontier.open else 0
-  sum_differs_at(headers, open, header => wasted(header, endurance), _ => 0)
-  sum_bounds(headers, _ => size, size, size)
+
+  // Nothing is wasted outside the open erase block.
+  sum_differs_at(headers, frontier.open else 0, header => wasted(header, endurance), _ => 0)
   prove headers.sum(header => wasted(header, endurance)) < size
+
+  sum_bounds(headers, _ => size, size, size)
   prove headers.sum(header => wasted(header, endurance))
     == headers.sum(_ => size) - frontier.room - flash.live_pages() - flash.lost_pages()
 }

@@ -3,7 +3,7 @@
 
 import ./counter { add_up }
 import ./device { Device, Root, WriteError }
-import ./forwarding { Notice, both_names_lead_to_one_place }
+import ./forwarding { Notice }
 import ./name { Name }
 import ./volume { Volume, a_closed_volume_is_kept }
 
@@ -53,8 +53,6 @@ pub fn works_until_given_up(edit device: Device, name: Name, calls: [Call]) {
   claim if (old device).read(name) is not none { device.read(name) == (old device).read(name) }
 
   for call in calls {
-    invariant (old device).block(name) is none or device.block(name) == (old device).block(name)
-
     if call is :free(freed) and device.locate(freed) == device.locate(name) { continue }
     if call is :acknowledge(notice) and notice.old_name == name { continue }
     make_call(edit device, call)
@@ -72,10 +70,6 @@ pub proof fn every_move_has_a_notice(device: Device, name: Name) {
 pub proof fn a_repair_keeps_the_block(device: Device, position: Int) {
   claim if device.notice(position) is some(notice) {
     device.read(notice.new_name) == device.read(notice.old_name)
-  }
-
-  if device.notice(position) is not none {
-    both_names_lead_to_one_place(device.notices(), position)
   }
 }
 
@@ -109,7 +103,6 @@ pub fn can_keep_writing(edit device: Device, tag: u64, bytes: [u8]) -> Name fail
   claim terminates
 
   loop {
-    invariant device.used < device.capacity
     decreases 2 * device.work_left() + device.notices().size
 
     return device.write(tag, bytes) catch :waiting {

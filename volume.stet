@@ -244,7 +244,6 @@ fn write_map(edit device: Device, names: [Name]) -> Name fails WriteError {
     invariant listed(device, next, done.size) is some(saved) and saved == done
     invariant device.used + index == old device.used + map_pages(names.size, device)
     invariant device.room() > index
-    invariant device.keeps_blocks(old device) and device.keeps_roots(old device)
 
     spec before = device
     spec link = next

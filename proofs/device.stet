@@ -63,7 +63,5 @@ proof fn only_wear_takes_room(device: Device) {
   require not device.can_clean()
   claim device.room() > device.capacity - device.used - device.flash.lost_pages()
 
-  flash = device.flash
-  prove every erase_block in 0..flash.headers.size { not flash.can_recover(erase_block) }
-  every_page_is_accounted_for(device.frontier, flash)
+  every_page_is_accounted_for(device.frontier, device.flash)
 }

@@ -49,16 +49,11 @@ proof fn one_page_changes(
     other == erase_block
       or spares_of(geometry, changed, other) == spares_of(geometry, spares, other)
   }
-
-  erase_blocks_are_apart(geometry, erase_block)
 }
 
 pub proof fn a_live_page_is_counted(flash: Flash, page: Int) {
   require flash.is_in_use(page)
   claim flash.headers.get(flash.erase_block_of(page)) is some(header) and header.live > 0
-
-  erase_block = flash.erase_block_of(page)
-  one_page_changes(flash.geometry, flash.spares, erase_block, page, flash.spares[page])
 }
 
 pub proof fn an_empty_erase_block_counts_none(flash: Flash, erase_block: Int) {
