@@ -4,8 +4,8 @@ part proofs/device
 
 import ./counter { add_up }
 import ./flash {
-  Count, Flash, Geometry, an_empty_erase_block_counts_none, erase_blocks_are_apart,
-  a_live_page_is_counted,
+  Count, Flash, Geometry, a_live_page_is_counted, an_empty_erase_block_counts_none,
+  erase_blocks_are_apart,
 }
 import ./forwarding { Forwarding, ForwardingLimit, Notice, both_names_lead_to_one_place, forwarded }
 import ./frontier { Frontier, every_page_is_accounted_for }
@@ -78,8 +78,10 @@ pub type Device {
   claim has_right_tags(@notices(), @flash)
   claim roots_match_flash(@root_pages, @flash)
   claim @frontier.tracks(@flash)
+  // The capacity is all of the flash but two erase blocks and a page for each root.
   claim @capacity
     == @flash.geometry.pages() - 2 * @flash.geometry.pages_per_erase_block - root_count
+  // `used` counts the blocks on the flash, and only they and the roots take up live pages.
   claim @used == @flash.named_pages() and @used <= @capacity and @capacity > 0
   claim @flash.live_pages() == @used + @root_pages.count(page => page is not none)
   claim can_finish_cleaning(@victim, @frontier.room, @flash)
@@ -384,6 +386,7 @@ pub fn Device.clean(edit self) -> Cleaning {
   claim terminates
   claim @keeps_blocks(old self) and @keeps_notices(old self) and @keeps_roots(old self)
   claim if result is :waiting { @notices().size == @forwarding_limit() }
+  claim (result is :nothing_to_clean) == not (old self).can_clean()
   claim if result is :nothing_to_clean { not @can_clean() }
   claim @has_worked(old self)
   claim if result is :erased { @work_left() < (old self).work_left() }
@@ -395,7 +398,7 @@ pub fn Device.clean(edit self) -> Cleaning {
   }
 
   proof erase_blocks_are_apart(@flash.geometry, victim.erase_block)
-  @victim = victim
+  @victim = victim  // This lets `evacuate` use the room that's kept for the cleaner.
   spec start = self
   end = @flash.first_page(victim.erase_block + 1)
   for page in victim.next_page..end {
@@ -421,6 +424,8 @@ fn Device.evacuate(edit self, page: u32) -> Bool {
     and @flash.erase_block_of(page) == victim.erase_block
     and page < @flash.spares.size
   claim if result { not @flash.is_in_use(page) }
+
+  // Nothing is moved into the victim.
   claim every other in 0..@flash.spares.size {
     if @flash.erase_block_of(other) == @flash.erase_block_of(page) and @flash.is_in_use(other) {
       (old @flash).is_in_use(other)

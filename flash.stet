@@ -104,6 +104,7 @@ pub fn Flash.write(edit self, erase_block: u32, use: Use, tag: u64, bytes: [u8])
   claim @is_same_except(old self, result.page, result.page)
   claim @headers == with_page_written(old @headers, erase_block)
   claim @named_pages() == (old self).named_pages() + Int(use is :named)
+  claim @live_pages() == (old self).live_pages() + 1
   claim never panics
 
   name = @take_next_page(erase_block, use, tag)
@@ -125,7 +126,7 @@ pub fn Flash.move(edit self, page: u32, erase_block: u32) -> Name {
   claim @erase_block_of(result.page) == erase_block
   claim @headers
     == with_page_discarded(with_page_written(old @headers, erase_block), @erase_block_of(page))
-  claim @named_pages() == (old self).named_pages()
+  claim @named_pages() == (old self).named_pages() and @live_pages() == (old self).live_pages()
   claim never panics
 
   name = @take_next_page(erase_block, @spares[page].use, @spares[page].tag)
@@ -161,6 +162,7 @@ pub fn Flash.discard(edit self, page: u32) {
   claim @is_same_except(old self, page, page)
   claim @headers == with_page_discarded(old @headers, @erase_block_of(page))
   claim @named_pages() == (old self).named_pages() - Int(old @spares[page].use is :named)
+  claim @live_pages() == (old self).live_pages() - 1
   claim never panics
 
   spec erase_block = @erase_block_of(page)
@@ -258,6 +260,8 @@ pub spec fn erased_pages(headers: [Header], size: Int) -> Int {
 // The number of pages that hold a block.
 pub spec fn Flash.named_pages(self) -> Int { @spares.count(spare => spare.use is :named) }
 
+// The counts here and below never wrap, as the claims on Flash show. Wrapping just gives these a
+// value for every input.
 pub spec fn with_page_written(headers: [Header], erase_block: Int) -> [Header] {
   header = headers.get(erase_block) else return headers
   headers.with_item_at(erase_block, Header {
