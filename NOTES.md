@@ -4,6 +4,7 @@
 - **Does anything have to survive a power cut?** SPEC.md doesn't mention one, so none is simulated. A host can be closed and opened again on the same device, but the device itself never restarts.
 - **May a host acknowledge moves in any order?** SPEC.md doesn't say. It has to acknowledge them oldest first, and any other order is refused, since an older name may lead through a newer one. It can read all the waiting notices beforehand.
 - **Is a count for each erase block too much device memory?** We read "only a few fixed roots and the temporary forwarding entries" strictly, so it is. What the cleaner needs to know about a page or an erase block is kept on the flash. That assumes flash whose spare bytes can be marked after the page has been written.
+- **When has the flash worn out?** SPEC.md doesn't mention wear. We take it to be when no erase block is worth cleaning and a write has no room. Nothing levels wear, so erase blocks full of data that never changes may then still have most of their life.
 
 ## Rules that must always hold
 1. A block reads back as I wrote it until I free it, wherever cleaning has put it.
@@ -23,5 +24,5 @@
 - The same calls always give the same names and moves.
 - A volume needs pages of at least 16 bytes, and a device with no blocks and an empty root 0. It sets aside room for its saved map, which takes about 8 bytes a block.
 - A volume's block that was never written, or was trimmed, reads as none and not as zeros. A block number outside the volume is the caller's bug, and panics.
-- `Volume.open` refuses a device on which someone has added blocks, or has made a saved name stale, since the volume was closed.
+- `Volume.open` refuses a device on which someone has added blocks, or has made a saved name stale, since the volume was closed. It also refuses, as `:damaged`, a saved map that leads to a page without the map's own tag.
 - `Volume.close` can fail on worn-out flash. A caller that goes on using the volume after a close, or the device after an open, has a separate copy of the whole simulation.

@@ -88,18 +88,36 @@ bench/main.stet overwrites a volume at random, with 256 pages in an erase block.
 | 1 million | 4096 | 80% | 2.68 | 960 ns | 65 ns |
 
 ## What's proved
-These hold for every geometry, and for any sequence of calls on a `Device` that return. proved.stet and device.stet have the claims.
+These hold for every geometry and endurance, and for any sequence of calls. proved.stet, device.stet and volume.stet have the claims.
+
+**Names and notices**
 - A name reads as what was written under it, through any number of moves, until its block is freed or the notice with that old name is acknowledged.
 - After that it reads as nothing, forever, and freeing it changes nothing. A write never gets a name that was given before.
-- If a block isn't where a working name says, a notice about that name is waiting, and the notice's new name reads the same data.
-- A notice leaves the queue only when it's acknowledged. The queue never passes its limit, and `clean` says that it's waiting only when the queue is full.
+- If a block isn't where a working name says, a notice about that name is waiting. The notice has the block's tag, and its new name reads the same data.
+- A notice leaves the queue only when it's acknowledged. The queue never passes its limit, and a call says that it's waiting only when the queue is full.
 - A root keeps its data until it's written or cleared.
-- A write of the right size succeeds if the device is below its capacity and `room()` isn't 0.
+
+**Room and wear**
+- `used` is the number of blocks that are stored, and a write of the right size fails with `:full` just when that's the capacity.
+- Below the capacity, such a write succeeds if `room()` isn't 0. Otherwise it can fail only with `:waiting` or `:worn_out`, and a host that acknowledges a notice each time can't be kept waiting forever.
+- `:worn_out` comes only when no erase block is worth cleaning, and worn-out ones hold so many freed pages that what's left of the capacity is too small. One is worth cleaning if it's full, has a freed page and can be erased again. None is erased more often than its endurance.
 - Once a device is made, no call that changes it allocates memory.
 
-## What's only tested or checked
-- The simulated chip checks on every call that no live page is written over or erased, and panics if one would be. That the device never asks it to, or panics in any other way, is tested against a plain model.
-- That cleaning can always make room within the capacity is tested, as are the tags in notices, wear, and the device's memory being the same for any size of flash.
-- All of `Volume` is only tested, against a plain array, on up to a million pages.
+**Volumes**
+- A block reads as the last thing that was written to it, or as none if it's new or trimmed. Nothing else changes it, including repair, cleaning and a write that fails.
+- A write of the right size, or a `close`, fails only with `:worn_out`, and only as above.
+- A volume that was closed can be opened, however much the device has cleaned in between, and has the same size and blocks.
+- A volume leaves roots 1 to 3 alone.
+
+**No panics or endless loops**
+- Every call that changes a device or a volume ends without a panic, and so does reading a block, a root or a notice. That includes `Volume.open`, whatever is on the device. So the device never asks the chip to write over a live page, or to erase one.
+- That leaves out a block number outside the volume, a running total that reaches 2^63, running out of memory, and `Device.new`, which needs memory for the whole flash.
+
+## What's only tested
+- That the device's memory is under 50 KB, and the same for any size of flash.
+- That the cleaner takes the emptiest of its samples, and the numbers in `counts`. The proofs only say that each erase block it takes is worth cleaning, so amplification and speed are only measured.
+- That `Volume.open` refuses a device that someone has tampered with, and which error it or `Volume.new` gives.
+
+The device is also tested against a plain model, and the volume against a plain array, both on flash that lasts and on flash that wears out. One script works a volume on a million pages.
 
 Power cuts, bit errors, timing and wear leveling aren't simulated.

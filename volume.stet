@@ -70,6 +70,7 @@ pub fn Volume.new(take device: Device, size: Size) -> Volume fails VolumeError {
     result.size() == size and every block in 0..size { result.contents(block) is none }
   }
 
+  claim if succeeds { identical(result.device, old device) }
   claim never panics
 
   if device.geometry().page_size < min_page_size { fail :small_pages }
