@@ -118,6 +118,17 @@ test "the largest volume can be closed when it's full" (page_size: PageSize) {
   }
 }
 
+test "rewriting one block of a full volume doesn't keep erasing the same erase block" {
+  // Nearly all of this flash holds cold data, and about 18 erase blocks are left to share the work.
+  device = Device.new(Geometry { erase_blocks: 1024, pages_per_erase_block: 4, page_size: 512 })
+  size = Volume.max_size(device)
+  page = List.filled(512, u8(1))
+  var volume = Volume.new(device, size)
+  for block in 0..size { volume.write(block, page) }
+  for _ in 0..4000 { volume.write(0, page) }
+  expect volume.device.most_erases() < volume.device.counts.erases / 10
+}
+
 type Small = Int where 1 <= it <= 6
 
 // Returns none if the flash is too worn for the map to be saved.
