@@ -32,3 +32,15 @@ test "one that's all live, still being written or worn out isn't chosen" {
   expect chooser.choose(flash) is none
   expect chooser.choose(flash_with([0, 1], endurance: 0)) is none
 }
+
+test "erase blocks that are equally worth cleaning get like shares, wherever they lie" {
+  live = List.filled_by(8, _ => each(4, 3))
+  flash = flash_with(live)
+  share = 200
+  var chooser = Chooser.new(1)
+  choices = List.filled_by(share * live.count(pages => pages == 3), _ => chooser.choose(flash))
+  for erase_block, pages in live {
+    times = choices.count(choice => choice == u32(erase_block))
+    expect if pages == 3 { (times - share).abs() < share / 4 } else { times == 0 }
+  }
+}
