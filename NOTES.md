@@ -21,6 +21,7 @@
 - Freeing a block leaves its notices in the queue, and they still have to be acknowledged.
 - A write that fails with `:waiting` or `:worn_out` may have cleaned, and so may have added notices.
 - A worn-out erase block is never cleaned again, but its blocks can still be read. Writes fail with `:worn_out` once no other is worth cleaning.
+- If none of the cleaner's samples is worth cleaning, it takes the next erase block that is, going on from the last one that it found that way. That needn't be the emptiest.
 - The same calls always give the same names and moves.
 - A volume needs pages of at least 16 bytes, and a device with no blocks and an empty root 0. It sets aside room for its saved map, which takes about 8 bytes a block.
 - A volume's block that was never written, or was trimmed, reads as none and not as zeros. A block number outside the volume is the caller's bug, and panics.

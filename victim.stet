@@ -6,7 +6,8 @@
 import random
 import ./flash { Count, Flash }
 
-pub type Chooser { samples: Count, rng: random.Rng }
+// `last_found` is where the last search ended.
+pub type Chooser { samples: Count, rng: random.Rng, last_found: u32 = 0 }
 
 // The seed is fixed, so that an experiment can be repeated.
 pub fn Chooser.new(samples: Count) -> Chooser { Chooser { samples, rng: random.new(0) } }
@@ -30,11 +31,15 @@ pub fn Chooser.choose(edit self, flash: Flash) -> u32? {
     }
   }
 
-  best else { search(flash, @rng.below(count)) }
+  if best is not none { return best }
+
+  // The samples all missed. Going on from the last search gives every erase block its turn, and
+  // crosses a stretch of cold data only once in each lap of the flash.
+  @last_found = try search(flash, (Int(@last_found) + 1) % count)
+  @last_found
 }
 
-// Looks at each erase block in turn. Starting at a random one avoids crossing the same stretch of
-// cold data every time.
+// Returns the first erase block from `start` on that's worth cleaning, wrapping around at the end.
 fn search(flash: Flash, start: Int) -> u32? {
   for candidate in start..flash.geometry.erase_blocks {
     if is_worth_cleaning(flash, u32(candidate)) { return u32(candidate) }
