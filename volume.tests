@@ -100,6 +100,16 @@ test "a map whose page is also one of its blocks is refused" {
   expect Volume.open(device) fails :damaged
 }
 
+test "a map that goes on past the volume's size is refused" {
+  var device = Volume.new(Device.new(small), 2).close()
+  var root = copy try device.read_root(0)
+  first_page = try device.read(Name.from_bits(root.load_le64(8)))
+  expect device.free(Name.from_bits(first_page.load_le64(0)))
+  root.store_le32(4, 1)
+  device.write_root(0, root)
+  expect Volume.open(device) fails :damaged
+}
+
 type PageSize = Int where min_page_size <= it <= 100
 
 test "the largest volume can be closed when it's full" (page_size: PageSize) {
