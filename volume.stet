@@ -288,7 +288,8 @@ fn root_page(page_size: Count, size: u32, first: Name) -> List<u8> {
 
 // Finds a closed volume from its root, and takes its map back into memory.
 pub fn Volume.open(take device: Device) -> Volume fails VolumeError {
-  claim if has_closed_volume(old device) { succeeds and result.is_saved_on(old device) }
+  claim succeeds == has_closed_volume(old device)
+  claim if succeeds { result.is_saved_on(old device) }
   claim if succeeds { keeps_other_roots(old device, result.device) }
   claim never panics
   claim terminates
