@@ -25,5 +25,5 @@
 - The same calls always give the same names and moves.
 - A volume needs pages of at least 16 bytes, and a device with no blocks and an empty root 0. It sets aside room for its saved map, which takes about 8 bytes a block.
 - A volume's block that was never written, or was trimmed, reads as none and not as zeros. A block number outside the volume is the caller's bug, and panics.
-- `Volume.open` refuses a device on which someone has added blocks, or has made a saved name stale, since the volume was closed. It also refuses, as `:damaged`, a saved map that leads to a page without the map's own tag.
+- `Volume.open` refuses a device on which someone has added blocks, or has made a saved name stale, since the volume was closed. It also refuses, as `:damaged`, a saved map that leads to a page without the map's own tag, or whose pages go on past the volume's size.
 - `Volume.close` can fail on worn-out flash. A caller that goes on using the volume after a close, or the device after an open, has a separate copy of the whole simulation.

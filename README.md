@@ -107,6 +107,7 @@ These hold for every geometry and endurance, and for any sequence of calls. prov
 - A block reads as the last thing that was written to it, or as none if it's new or trimmed. Nothing else changes it, including repair, cleaning and a write that fails.
 - A write of the right size, or a `close`, fails only with `:worn_out`, and only as above.
 - A volume that was closed can be opened, however much the device has cleaned in between, and has the same size and blocks.
+- `Volume.open` succeeds only if root 0 leads to a whole map, each name in it leads to a block with the right tag, and the device has no other blocks. The volume then has just those blocks. There's no checksum, so someone who rewrites the root or the map to match can still change a volume.
 - A volume leaves roots 1 to 3 alone.
 
 **No panics or endless loops**
@@ -116,7 +117,7 @@ These hold for every geometry and endurance, and for any sequence of calls. prov
 ## What's only tested
 - That the device's memory is under 50 KB, and the same for any size of flash.
 - That the cleaner takes the emptiest of its samples, and the numbers in `counts`. The proofs only say that each erase block it takes is worth cleaning, so amplification and speed are only measured.
-- That `Volume.open` refuses a device that someone has tampered with, and which error it or `Volume.new` gives.
+- Which error `Volume.open` or `Volume.new` gives when it refuses a device.
 
 The device is also tested against a plain model, and the volume against a plain array, both on flash that lasts and on flash that wears out. One script works a volume on a million pages.
 

@@ -4,6 +4,7 @@
 // Closing a volume saves the map on the device. All its numbers are little-endian:
 // - Root 0 has `magic`, the volume's size in 32 bits, and the name of the map's first page.
 // - Each page of the map has the name of the next page, and then as many blocks' names as fit.
+//   The last page has 0 for its next one.
 
 part proofs/volume
 
@@ -35,7 +36,7 @@ pub VolumeError is Shown {
       :too_large => "the volume doesn't fit on the device"
       :in_use => "the device has data that isn't the volume's"
       :no_volume => "the device has no closed volume"
-      :damaged => "the saved map leads to a block that's no longer there"
+      :damaged => "the saved map doesn't match what's on the device"
     }
   }
 }
@@ -317,7 +318,7 @@ fn take_map(edit device: Device, first: Name, size: Size) -> List<Name> fails Vo
 
   spec whole = listed(old device, first, size)
 
-  claim if whole is some(saved) { succeeds and result == saved }
+  claim if whole is some(saved) { succeeds and result == saved } else { fails :damaged }
   claim if succeeds {
     result.size == size and device.used == old device.used - map_pages(size, device)
   }
@@ -336,6 +337,8 @@ fn take_map(edit device: Device, first: Name, size: Size) -> List<Name> fails Vo
       == old device.used - map_pages(size, device)
     invariant if whole is some(saved) {
       listed(device, next, size - names.size) is some(rest) and saved == names + rest
+    } else {
+      listed(old device, next, size - names.size) is none
     }
 
     decreases size - names.size
@@ -360,6 +363,7 @@ fn take_map(edit device: Device, first: Name, size: Size) -> List<Name> fails Vo
     }
   }
 
+  if next != unwritten { fail :damaged }
   names
 }
 

@@ -80,10 +80,11 @@ proof fn a_map_is_kept(before: Device, after: Device, link: Name, count: Int) {
   }
 }
 
-// No block has changed, apart from pages of the map.
+// No block has changed, except that pages of the map may have been freed.
 spec fn keeps_data(before: Device, after: Device) -> Bool {
   every name: Name {
-    if before.block(name) is some(block) and block.tag != map_tag { after.block(name) == block }
+    after.block(name) == before.block(name)
+      or (after.block(name) is none and before.block(name) is some(block) and block.tag == map_tag)
   }
 }
 
