@@ -85,6 +85,14 @@ pub type Device {
   claim @used == @flash.named_pages() and @used <= @capacity and @capacity > 0
   claim @flash.live_pages() == @used + @root_pages.count(page => page is not none)
   claim can_finish_cleaning(@victim, @frontier.room, @flash)
+  // A name that has been given never comes to mean another block, whatever methods are added.
+  claim every method {
+    every name: Name {
+      if (old self).has_given(name) {
+        @has_given(name) and (@block(name) is none or @block(name) == (old self).block(name))
+      }
+    }
+  }
 
 // `forwarding_limit` is the most moves that can wait to be acknowledged. `samples` is the number of
 // erase blocks that the cleaner compares each time that it chooses one.
