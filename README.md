@@ -101,6 +101,7 @@ These hold for every geometry and endurance, and for any sequence of calls. prov
 - `used` is the number of blocks that are stored, and a write of the right size fails with `:full` just when that's the capacity.
 - Below the capacity, such a write succeeds if `room()` isn't 0. Otherwise it can fail only with `:waiting` or `:worn_out`, and a host that acknowledges a notice each time can't be kept waiting forever.
 - `:worn_out` comes only when no erase block is worth cleaning, and worn-out ones hold so many freed pages that what's left of the capacity is too small. One is worth cleaning if it's full, has a freed page and can be erased again. None is erased more often than its endurance.
+- `counts` has the number of writes that succeeded, roots included, the number of other pages that the flash has written, and the number of erases.
 - Once a device is made, no call that changes it allocates memory.
 
 **Volumes**
@@ -116,7 +117,7 @@ These hold for every geometry and endurance, and for any sequence of calls. prov
 
 ## What's only tested
 - That the device's memory is under 50 KB, and the same for any size of flash.
-- That the cleaner takes the emptiest of its samples, and the numbers in `counts`. The proofs only say that each erase block it takes is worth cleaning, so amplification and speed are only measured.
+- That the cleaner takes the emptiest of its samples. The proofs only say that each erase block it takes is worth cleaning, so amplification and speed are only measured.
 - Which error `Volume.open` or `Volume.new` gives when it refuses a device.
 
 The device is also tested against a plain model, and the volume against a plain array, both on flash that lasts and on flash that wears out. One script works a volume on a million pages.

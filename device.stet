@@ -85,6 +85,11 @@ pub type Device {
   claim @used == @flash.named_pages() and @used <= @capacity and @capacity > 0
   claim @flash.live_pages() == @used + @root_pages.count(page => page is not none)
   claim can_finish_cleaning(@victim, @frontier.room, @flash)
+  // Every erase is counted, and so is every erased page that's been used, as a write or as a move.
+  claim @counts.erases == @flash.total_erases()
+  claim @counts.writes + @counts.moves + @frontier.room
+    == @flash.geometry.pages() + @counts.erases * @flash.geometry.pages_per_erase_block
+  claim every method except [write, write_root] { @counts.writes == old @counts.writes }
   // A name that has been given never comes to mean another block, whatever methods are added.
   claim every method {
     every name: Name {
@@ -157,6 +162,7 @@ pub fn Device.write(edit self, tag: u64, bytes: [u8]) -> Name fails WriteError {
   }
 
   claim @used == old @used + Int(succeeds)
+  claim @counts.writes == old @counts.writes + Int(succeeds)
   claim if fails { @has_worked(old self) }
   claim if succeeds and old @room() > 0 { @room() == old @room() - 1 }
   claim if succeeds { @has_given(result) and not (old self).has_given(result) }
@@ -248,6 +254,7 @@ pub fn Device.write_root(edit self, root: Root, bytes: [u8]) fails WriteError {
   }
 
   claim if bytes.size == @geometry().page_size and old @room() > 0 { succeeds }
+  claim @counts.writes == old @counts.writes + Int(succeeds)
   claim every other in 0..root_count {
     (succeeds and other == root) or @root(other) == (old self).root(other)
   }

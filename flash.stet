@@ -175,6 +175,7 @@ pub fn Flash.discard(edit self, page: u32) {
 // The old bytes are left in place to save time, since no name leads to an unused page.
 pub fn Flash.erase(edit self, erase_block: u32, next_erased: u32?) {
   require @is_full(erase_block), @headers[erase_block].live == 0, not @is_worn_out(erase_block)
+  claim @total_erases() == (old self).total_erases() + 1
   claim never panics
 
   @headers[erase_block] = Header { erases: @headers[erase_block].erases + 1, next_erased }
@@ -252,6 +253,8 @@ pub spec fn Flash.lost_pages(self) -> Int {
 }
 
 pub spec fn Flash.live_pages(self) -> Int { @headers.sum(header => header.live) }
+
+pub spec fn Flash.total_erases(self) -> Int { @headers.sum(header => header.erases) }
 
 pub spec fn erased_pages(headers: [Header], size: Int) -> Int {
   headers.sum(header => size - header.written)
