@@ -100,6 +100,7 @@ These hold for every geometry and endurance, and for any sequence of calls. prov
 **Room and wear**
 - `used` is the number of blocks that are stored, and a write of the right size fails with `:full` just when that's the capacity.
 - Below the capacity, such a write succeeds if `room()` isn't 0. Otherwise it can fail only with `:waiting` or `:worn_out`, and a host that acknowledges a notice each time can't be kept waiting forever.
+- While `room()` isn't 0, a write to a block or a root takes one page of it, and moves and erases nothing. `make_room` changes nothing if the room is already there. One `clean` takes less than an erase block of room.
 - `:worn_out` comes only when no erase block is worth cleaning, and worn-out ones hold so many freed pages that what's left of the capacity is too small. One is worth cleaning if it's full, has a freed page and can be erased again. None is erased more often than its endurance.
 - `counts` has the number of writes that succeeded, roots included, the number of other pages that the flash has written, and the number of erases.
 - Once a device is made, no call that changes it allocates memory.

@@ -165,6 +165,7 @@ pub fn Device.write(edit self, tag: u64, bytes: [u8]) -> Name fails WriteError {
   claim @counts.writes == old @counts.writes + Int(succeeds)
   claim if fails { @has_worked(old self) }
   claim if succeeds and old @room() > 0 { @room() == old @room() - 1 }
+  claim if old @room() > 0 { @has_not_cleaned(old self) }
   claim if succeeds { @has_given(result) and not (old self).has_given(result) }
   claim if succeeds {
     every other: Name { (@destination(other) == result) == (other == result) }
@@ -254,6 +255,8 @@ pub fn Device.write_root(edit self, root: Root, bytes: [u8]) fails WriteError {
   }
 
   claim if bytes.size == @geometry().page_size and old @room() > 0 { succeeds }
+  claim if succeeds and old @room() > 0 { @room() == old @room() - 1 }
+  claim if old @room() > 0 { @has_not_cleaned(old self) }
   claim @counts.writes == old @counts.writes + Int(succeeds)
   claim every other in 0..root_count {
     (succeeds and other == root) or @root(other) == (old self).root(other)
@@ -356,6 +359,7 @@ pub fn Device.make_room(edit self, blocks: Size) fails WriteError {
   claim never panics except [add_up]
   claim terminates
   claim if succeeds { @room() >= blocks }
+  claim if old @room() >= blocks { identical(self, old self) }
   claim if @used + blocks > @capacity {
     fails :full
   } else if fails error {
@@ -406,6 +410,7 @@ pub fn Device.clean(edit self) -> Cleaning {
   claim @has_worked(old self)
   claim if result is :erased { @work_left() < (old self).work_left() }
   claim result is :erased or @room() <= old @room()
+  claim @room() > old @room() - @geometry().pages_per_erase_block
 
   victim = @victim else {
     erase_block = @chooser.choose(@flash) else return :nothing_to_clean
@@ -419,6 +424,8 @@ pub fn Device.clean(edit self) -> Cleaning {
   for page in victim.next_page..end {
     invariant @victim == victim and @flash.is_unused_before(victim.erase_block, page)
     invariant @has_worked(start)
+    invariant @frontier.room - @flash.headers[victim.erase_block].live
+      == start.frontier.room - start.flash.headers[victim.erase_block].live
 
     if not @evacuate(u32(page)) {
       @victim = Victim { ..victim, next_page: u32(page) }
@@ -552,6 +559,12 @@ pub spec fn Device.work_left(self) -> Int {
 // Cleaning has made progress for each notice that it has added.
 pub spec fn Device.has_worked(self, before: Device) -> Bool {
   @work_left() + @notices().size <= before.work_left() + before.notices().size
+}
+
+pub spec fn Device.has_not_cleaned(self, before: Device) -> Bool {
+  @notices() == before.notices()
+    and @counts.moves == before.counts.moves
+    and @counts.erases == before.counts.erases
 }
 
 // No name can be given out a second time.
