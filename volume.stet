@@ -386,7 +386,7 @@ spec fn fits(size: Int, device: Device) -> Bool {
 }
 
 spec fn keeps_other_roots(before: Device, after: Device) -> Bool {
-  every root: Root { root == map_root or after.root(root) == before.root(root) }
+  every root: Root { root == 0 or after.root(root) == before.root(root) }
 }
 
 // Whether the device has a saved map, each block that it lists, and no others.

@@ -1,3 +1,4 @@
+import codec
 import random
 import ./flash { Geometry }
 
@@ -56,6 +57,19 @@ fn closed_volume() -> Device {
   var volume = Volume.new(Device.new(small), 3)
   for block in [0, 1, 1, 1] { volume.write(block, page_of(u64(block))) }
   volume.close()
+}
+
+test "a closed volume is saved under root 0, in the documented layout" {
+  var volume = Volume.new(Device.new(Geometry { ..small, page_size: 24 }), 3)
+  for block in [2, 0] { volume.write(block, List.filled(24, u8(9))) }
+  device = volume.close()
+
+  root = codec.hex(try device.read_root(0))
+  first_page = codec.hex(try device.read(Name.at(3, 1)))
+  last_page = codec.hex(try device.read(Name.at(2, 1)))
+  expect root == "6e6d6c7303000000" + "0300000001000000" + "0000000000000000"
+  expect first_page == "0200000001000000" + "0100000001000000" + "0000000000000000"
+  expect last_page == "0000000000000000" + "0000000001000000" + "0000000000000000"
 }
 
 test "a volume is found again after the device has cleaned without it" {
