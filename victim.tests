@@ -19,6 +19,15 @@ test "with enough samples, the emptiest erase block is chosen" {
   expect chooser.choose(flash_with([3, 4, 1, 2])) == 2
 }
 
+type Live = Int where 0 <= it <= 4
+
+test "the emptiest is chosen however the live pages are spread" (live: [Live; 8]) {
+  counts = live.map(pages => Int(pages))
+  var chooser = Chooser.new(200)
+  chosen = chooser.choose(flash_with(counts))
+  expect chosen.map(erase_block => counts[erase_block]) == counts.filter(pages => pages < 4).min()
+}
+
 test "the only one that's worth cleaning is found, even if the samples miss it" {
   only = each(0..8)
   flash = flash_with(List.filled_by(8, at => if at == only { 3 } else { 4 }))

@@ -153,6 +153,17 @@ test "rewriting one block of a full volume doesn't keep erasing the same erase b
   expect volume.device.most_erases() < volume.device.counts.erases / 10
 }
 
+fn moves_with(samples: Count) -> Int {
+  geometry = Geometry { ..small, erase_blocks: 32, pages_per_erase_block: 8 }
+  var volume = Volume.new(Device.new(geometry, samples: samples), 110), rng = random.new(1)
+  for _ in 0..5000 { volume.write(rng.below(volume.size()), page_of(1)) }
+  volume.device.counts.moves
+}
+
+test "a cleaner with more samples moves fewer pages" {
+  expect moves_with(1) > moves_with(4) > moves_with(32)
+}
+
 type Small = Int where 1 <= it <= 6
 
 // Returns none if the flash is too worn for the map to be saved.
