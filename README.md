@@ -30,6 +30,8 @@ fn main() {
 | `repair()`, `clean()` | Handle the waiting notices, or clean one erase block, sooner than `write` would. |
 | `close()`, `Volume.open(device)` | Save the map on the device under root 0, and find it again. |
 
+`close` uses up its volume even if it fails, as it can on flash that's nearly worn out. To keep the data in that case, call `(copy volume).close()`, which needs memory for a second flash. `Volume.new` and `Volume.open` use up their device in the same way.
+
 ## With a host of your own
 Tag each write with something that says which pointer is its own. When the device is `:waiting`, repair those pointers and acknowledge.
 
@@ -87,6 +89,8 @@ bench/main.stet overwrites a volume at random, with 256 pages in an erase block.
 | 16 million | 128 | 80% | 2.68 | 310 ns | 90 ns |
 | 1 million | 4096 | 80% | 2.68 | 960 ns | 65 ns |
 
+Reading by an old name takes a step for each of that block's moves that hasn't been acknowledged, so with a very large `forwarding_limit`, repair sooner than you have to. When few erase blocks are worth cleaning, or none is, one `clean` may read every erase block's header.
+
 ## What's proved
 These hold for every geometry and endurance, and for any sequence of calls. proved.stet, device.stet and volume.stet have the claims.
 
@@ -114,7 +118,7 @@ These hold for every geometry and endurance, and for any sequence of calls. prov
 
 **No panics or endless loops**
 - Every call that changes a device or a volume ends without a panic, and so does reading a block, a root or a notice. That includes `Volume.open`, whatever is on the device. So the device never asks the chip to write over a live page, or to erase one.
-- That leaves out a block number outside the volume, a running total that reaches 2^63, running out of memory, and `Device.new`, which needs memory for the whole flash.
+- That leaves out a block number outside the volume, an argument outside its type's range, such as root 4, a running total that reaches 2^63, running out of memory, and `Device.new`, which needs memory for the whole flash.
 
 ## What's only tested
 - That the device's memory is under 50 KB, and the same for any size of flash.

@@ -47,6 +47,7 @@ test "worn-out flash can close a volume just as long as it has room for the map"
   var volume = Volume.new(Device.new(Geometry { ..small, endurance: 0 }), 2)
   while volume.device.room() > 3 { volume.write(0, page_of(1)) }
   expect Volume.open(volume.close()).read(0) == page_of(1)[..]
+  expect Volume.open(volume.close()).close() fails :worn_out
   volume.write(0, page_of(2))
   expect volume.close() fails :worn_out
   expect volume.read(0) == page_of(2)[..]
