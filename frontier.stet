@@ -56,6 +56,12 @@ pub fn Frontier.erase(edit self, edit flash: Flash, erase_block: u32) {
   claim @tracks(flash)
   claim never panics
 
+  // The room is never more than the whole flash, so adding to it can't overflow.
+  spec size = flash.geometry.pages_per_erase_block
+  prove @room < 1 << 32 by {
+    sum_bounds(flash.headers, header => size - header.written, 0, size)
+  }
+
   flash.erase(erase_block, @first_erased)
   @first_erased = erase_block
   @erased = proof_only([erase_block] + @erased)
