@@ -143,14 +143,18 @@ fn Flash.take_next_page(edit self, erase_block: u32, use: Use, tag: u64) -> Name
   claim @headers == with_page_written(old @headers, erase_block)
   claim never panics
 
-  proof erase_blocks_are_apart(@geometry, erase_block)
+  proof erase_blocks_are_apart(@geometry, erase_block)  // So the page below is in this erase block.
   page = @first_page(erase_block) + @headers[erase_block].written
+
+  // The header says that this page hasn't been touched since the erase.
   prove @spares[page] == spares_of(@geometry, @spares, erase_block)[@headers[erase_block].written]
   if @spares[page].use is not :unused { panic("an erased page isn't in use") }
   @headers[erase_block].written += 1
   @headers[erase_block].live += 1
   cycle = @spares[page].cycle + 1
   @spares[page] = Spare { tag, cycle, use }
+
+  // Every other header still describes its pages.
   proof one_page_changes(@geometry, old @spares, erase_block, page, @spares[page])
   Name.at(page, cycle)
 }
@@ -166,8 +170,10 @@ pub fn Flash.discard(edit self, page: u32) {
   claim never panics
 
   spec erase_block = @erase_block_of(page)
-  proof a_live_page_is_counted(self, page)
+  proof a_live_page_is_counted(self, page)  // So `live` can't go below 0.
   @spares[page].use = :unused
+
+  // Every other header still describes its pages.
   proof one_page_changes(@geometry, old @spares, erase_block, page, @spares[page])
   @headers[page / u32(@geometry.pages_per_erase_block)].live -= 1
 }
