@@ -118,13 +118,13 @@ pub proof fn only_wear_loses_pages(device: Device) {
 }
 
 // A volume that was closed can always be opened, however much the device has cleaned without it,
-// and every block is as it was.
-pub fn reopened(volume: Volume, cleanings: Size) -> Volume fails WriteError {
-  claim if succeeds { result.keeps_contents(volume) } else { fails :worn_out }
+// and every block is as it was. So is every block of a volume that `close` hands back.
+pub fn reopened(volume: Volume, cleanings: Size) -> Volume {
+  claim result.keeps_contents(volume)
   claim never panics except [add_up]
   claim terminates
 
-  var device = (copy volume).close()
+  var device = (copy volume).close() catch refused { return refused.volume }
   for _ in 0..cleanings {
     invariant volume.is_saved_on(device)
 
@@ -161,7 +161,7 @@ pub fn gives_the_last_write(edit volume: Volume, block: Size, calls: [VolumeCall
       }
       :repair => volume.repair()
       :clean => _ = volume.clean()
-      :reopen(cleanings) => volume = reopened(volume, cleanings) catch _ { continue }
+      :reopen(cleanings) => volume = reopened(volume, cleanings)
     }
   }
 

@@ -41,6 +41,13 @@ pub VolumeError is Shown {
   }
 }
 
+// A close that failed, with the volume that it hands back.
+pub data CloseRefused { reason: WriteError, volume: Volume }
+
+pub CloseRefused is Shown {
+  fn text(self) -> Text { "{@reason}" }
+}
+
 // The volume owns its device, so that nobody else can acknowledge its notices. Each block's tag is
 // its number.
 pub type Volume { pub readonly device: Device, names: List<Name> }
@@ -177,24 +184,41 @@ pub fn Volume.clean(edit self) -> Cleaning {
   @device.clean()
 }
 
-// Saves the map on the device, and gives the device back. It fails only with `:worn_out`.
+// Saves the map on the device, and gives the device back. If the flash is too worn for that, it
+// hands the volume back instead. It may then have cleaned and repaired, but has written nothing.
 //
 // The device may go on cleaning. As long as nobody acknowledges its notices, the saved names keep
 // working, and `open` will find everything.
-pub fn Volume.close(take self) -> Device fails WriteError {
+pub fn Volume.close(take self) -> Device fails CloseRefused {
   claim if succeeds {
     (old self).is_saved_on(result) and keeps_other_roots(old @device, result)
   }
 
-  claim if fails error { error is :worn_out and Volume.make_room_for_map failed _ }
+  claim if fails refused {
+    refused.reason is :worn_out
+      and refused.volume.device.is_held_up(:worn_out, map_pages(old @size(), old @device) + 1)
+  }
+
+  claim if fails refused {
+    refused.volume.keeps_contents(old self)
+      and refused.volume.device.keeps_roots(old @device)
+      and refused.volume.device.used == old @device.used
+      and refused.volume.device.counts.writes == old @device.counts.writes
+  }
+
   claim never panics except [add_up]
   claim terminates
 
-  @make_room_for_map()
-  first = write_map(edit @device, @names)
-  spec before = @device
-  @device.write_root(map_root, root_page(@device.geometry().page_size, u32(@names.size), first))
-  proof a_map_is_kept(before, @device, first, @names.size)
+  @make_room_for_map() catch reason { fail CloseRefused { reason, volume: take self } }
+  {
+    first = write_map(edit @device, @names)
+    spec before = @device
+    @device.write_root(map_root, root_page(@device.geometry().page_size, u32(@names.size), first))
+    proof a_map_is_kept(before, @device, first, @names.size)
+  } catch _ {
+    panic("there's room for the map and its root")
+  }
+
   @device
 }
 
@@ -203,6 +227,7 @@ fn Volume.make_room_for_map(edit self) fails WriteError {
   spec needed = map_pages(old @size(), old @device) + 1
 
   claim @keeps_contents(old self)
+  claim @device.used == old @device.used and @device.counts.writes == old @device.counts.writes
   claim if fails error {
     error is :worn_out and @device.is_held_up(error, needed)
   } else {

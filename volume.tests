@@ -47,10 +47,64 @@ test "worn-out flash can close a volume just as long as it has room for the map"
   var volume = Volume.new(Device.new(Geometry { ..small, endurance: 0 }), 2)
   while volume.device.room() > 3 { volume.write(0, page_of(1)) }
   expect Volume.open(volume.close()).read(0) == page_of(1)[..]
-  expect Volume.open(volume.close()).close() fails :worn_out
+  expect Volume.open(volume.close()).close() fails CloseRefused { reason: :worn_out, .. }
   volume.write(0, page_of(2))
-  expect volume.close() fails :worn_out
+  expect volume.close() fails CloseRefused { reason: :worn_out, .. }
   expect volume.read(0) == page_of(2)[..]
+}
+
+// Returns the volume that `close` hands back.
+fn refused_close(take volume: Volume) -> Volume {
+  _ = volume.close() catch refused {
+    expect refused.reason == :worn_out
+    expect "{refused}" == "the erase blocks that need cleaning can't be erased again"
+    return refused.volume
+  }
+
+  panic("the close should have failed")
+}
+
+// On flash that can't be erased, writes 100 to block 1, and then each of 1 to `last` to block 0.
+fn worn_volume(last: u64) -> Volume {
+  var volume = Volume.new(Device.new(Geometry { ..small, endurance: 0 }), 2)
+  volume.write(1, page_of(100))
+  for value in 1..=last { volume.write(0, page_of(u64(value))) }
+  volume
+}
+
+test "a close that fails hands back a volume that still works" {
+  var volume = refused_close(worn_volume(26))
+  expect volume.read(0) == page_of(26)[..] and volume.read(1) == page_of(100)[..]
+  expect volume.size() == 2 and volume.device.used == 2 and volume.device.room() == 2
+  expect volume.device.counts.writes == 27 and volume.device.read_root(0) is none
+
+  volume.write(0, page_of(27))
+  volume.write(1, page_of(101))
+  expect volume.write(0, page_of(28)) fails :worn_out
+  volume = refused_close(volume)
+  expect volume.read(0) == page_of(27)[..] and volume.read(1) == page_of(101)[..]
+  volume.trim(0)
+  expect volume.read(0) is none and volume.device.used == 1
+}
+
+test "a volume that was opened on worn flash, and can't close again, is handed back" {
+  volume = refused_close(Volume.open(worn_volume(25).close()))
+  expect volume.read(0) == page_of(25)[..] and volume.read(1) == page_of(100)[..]
+}
+
+test "a close that moves blocks and then fails loses none of them" {
+  device = Device.new(Geometry { ..small, endurance: 1 }, forwarding_limit: 1)
+  var volume = Volume.new(device, 9), rng = random.new(1), has_failed_after_moving = false
+  for step in 0..100 {
+    volume.write(rng.below(9), page_of(u64(step))) catch :worn_out { break }
+    _ = volume.close() catch refused {
+      for block in 0..9 { expect refused.volume.read(block) == volume.read(block) }
+      moves = refused.volume.device.counts.moves - volume.device.counts.moves
+      if moves > 1 { has_failed_after_moving = true }  // The second move had to wait for a repair.
+    }
+  }
+
+  expect has_failed_after_moving
 }
 
 // Its first erase block has two live blocks and two freed pages.
@@ -167,13 +221,13 @@ test "a cleaner with more samples moves fewer pages" {
 
 type Small = Int where 1 <= it <= 6
 
-// Returns none if the flash is too worn for the map to be saved.
-fn Volume.reopened(self, cleanings: Size) -> Volume? {
-  var closed = @close() catch error {
-    var cleaned = copy self
-    while cleaned.clean() is not :nothing_to_clean { cleaned.repair() }
-    cleaned.expect_worn_out(error, @size() + 1)  // Each page of this map holds one name.
-    return none
+// If the flash is too worn for the map to be saved, returns the volume that `close` hands back.
+fn Volume.reopened(self, cleanings: Size) -> Volume {
+  var closed = @close() catch CloseRefused { reason, volume } {
+    volume.expect_worn_out(reason, @size() + 1)  // Each page of this map holds one name.
+    expect volume.device.counts.writes == @device.counts.writes
+    expect volume.device.read_root(0) is none
+    return volume
   }
 
   for _ in 0..cleanings { _ = closed.clean() }
@@ -203,7 +257,7 @@ fn compare_with_array(geometry: Geometry, limit: Small, seed: u32) -> Int {
       }
       1 => volume.repair()
       2 | 3 => _ = volume.clean()
-      4 => if volume.reopened(rng.below(4)) is some(reopened) { volume = reopened }
+      4 => volume = volume.reopened(rng.below(4))
       else => {
         {
           volume.write(block, page_of(u64(step)))
