@@ -325,30 +325,29 @@ pub fn Volume.open(take device: Device) -> Volume fails VolumeError {
   size = Int(root.load_le32(4))
   if size > Volume.max_size(device) { fail :damaged }
 
-  names = take_map(edit device, Name.from_bits(root.load_le64(8)), size)
+  first = Name.from_bits(root.load_le64(8))
+  names = read_map(device, first, size)
   for block, name in names {
     invariant leads_to_blocks(names[..block], device)
 
     if name != unwritten and device.tag(name) != u64(block) { fail :damaged }
   }
 
-  if device.used != names.count(name => name != unwritten) { fail :in_use }
+  pages = size.ceil_div(names_per_page(device))
+  prove pages == map_pages(size, device)
+  if device.used != names.count(name => name != unwritten) + pages { fail :in_use }
+  free_map(edit device, first, size)
   device.clear_root(map_root)
   Volume { device, names }
 }
 
-// Reads the saved map into memory, and frees its pages.
-fn take_map(edit device: Device, first: Name, size: Size) -> List<Name> fails VolumeError {
+// Reads the saved map into memory.
+fn read_map(device: Device, first: Name, size: Size) -> List<Name> fails VolumeError {
   proved require fits(size, device)
 
-  spec whole = listed(old device, first, size)
+  spec whole = listed(device, first, size)
 
   claim if whole is some(saved) { succeeds and result == saved } else { fails :damaged }
-  claim if succeeds {
-    result.size == size and device.used == old device.used - map_pages(size, device)
-  }
-
-  claim keeps_data(old device, device) and device.keeps_roots(old device)
   claim never panics
   claim terminates
 
@@ -356,40 +355,54 @@ fn take_map(edit device: Device, first: Name, size: Size) -> List<Name> fails Vo
   names.reserve(size)
   while names.size < size {
     invariant names.size <= size
-      and keeps_data(old device, device)
-      and device.keeps_roots(old device)
-    invariant device.used - map_pages(size - names.size, device)
-      == old device.used - map_pages(size, device)
-    invariant if whole is some(saved) {
-      listed(device, next, size - names.size) is some(rest) and saved == names + rest
+    invariant if listed(device, next, size - names.size) is some(rest) {
+      whole is some(saved) and saved == names + rest
     } else {
-      listed(old device, next, size - names.size) is none
+      whole is none
     }
 
     decreases size - names.size
 
-    spec before = device
     spec done = names
-    link = next
-    page = device.read(link) else fail :damaged
-    if device.tag(link) != map_tag { fail :damaged }
+    page = device.read(next) else fail :damaged
+    if device.tag(next) != map_tag { fail :damaged }
     next = Name.from_bits(page.load_le64(0))
     for at in 0..min(names_per_page(device), size - names.size) {
       invariant names == done + names_in(page, at)
 
       names.push(Name.from_bits(page.load_le64((at + 1) * name_size)))
     }
-
-    _ = device.free(link)
-    prove if whole is not none {
-      listed(device, next, size - names.size) == listed(before, next, size - names.size)
-    } by {
-      later_pages_are_kept(before, device, link, size - done.size, next, size - names.size)
-    }
   }
 
   if next != unwritten { fail :damaged }
   names
+}
+
+// Frees the pages of a saved map that's known to be whole.
+fn free_map(edit device: Device, first: Name, size: Size) {
+  proved require fits(size, device) and listed(device, first, size) is not none
+  claim device.used == old device.used - map_pages(size, device)
+  claim keeps_data(old device, device) and device.keeps_roots(old device)
+  claim never panics
+  claim terminates
+
+  var next = first, left = Int(size)
+  while left > 0 {
+    invariant 0 <= left <= size and listed(device, next, left) is not none
+    invariant keeps_data(old device, device) and device.keeps_roots(old device)
+    invariant device.used - map_pages(left, device) == old device.used - map_pages(size, device)
+    decreases left
+
+    spec before = device
+    spec total = left
+    link = next
+    page = device.read(link) else panic("the map is whole")
+    next = Name.from_bits(page.load_le64(0))
+    left -= min(left, names_per_page(device))
+    _ = device.free(link)
+    proof later_pages_are_kept(before, device, link, total, next, left)
+    proof one_page_fewer(total, names_per_page(device))
+  }
 }
 
 // The claims above are written in terms of these definitions, which are never compiled.

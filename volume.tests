@@ -179,6 +179,16 @@ test "a map that goes on past the volume's size is refused" {
   expect Volume.open(device) fails :damaged
 }
 
+test "a map whose page links to itself is refused" {
+  var device = Device.new(small)
+  itself = Name.at(0, 1)
+  page = concat([itself.bits().le_bytes(), unwritten.bits().le_bytes()])
+  expect device.write(map_tag, page) == itself
+  _ = device.write(5, page_of(5))  // This makes the count of blocks come out right.
+  device.write_root(map_root, concat([magic, u32(2).le_bytes(), itself.bits().le_bytes()]))
+  expect Volume.open(device) fails :damaged
+}
+
 type PageSize = Int where min_page_size <= it <= 100
 
 test "the largest volume can be closed when it's full" (page_size: PageSize) {

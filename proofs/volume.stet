@@ -20,6 +20,11 @@ spec fn map_pages(size: Int, device: Device) -> Int {
   size.ceil_div(max(names_per_page(device), 1))
 }
 
+proof fn one_page_fewer(count: Int, per_page: Int) {
+  require count > 0, per_page > 0
+  claim (count - min(count, per_page)).ceil_div(per_page) == count.ceil_div(per_page) - 1
+}
+
 // Reads a page as a row of names.
 spec fn name_at(page: [u8], slot: Int) -> Name {
   if 0 <= slot and (slot + 1) * name_size <= page.size {
