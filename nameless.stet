@@ -29,6 +29,7 @@ pub type NotOldest = device.NotOldest
 // The host layer.
 pub type Volume = volume.Volume
 pub type VolumeError = volume.VolumeError
+pub type DeviceRefused = volume.DeviceRefused
 pub type CloseRefused = volume.CloseRefused
 
 // What a name refers to, in the device's claims.

@@ -41,6 +41,13 @@ pub VolumeError is Shown {
   }
 }
 
+// A refusal to make or open a volume, with the device just as it was given.
+pub data DeviceRefused { reason: VolumeError, device: Device }
+
+pub DeviceRefused is Shown {
+  fn text(self) -> Text { "{@reason}" }
+}
+
 // A close that failed, with the volume that it hands back.
 pub data CloseRefused { reason: WriteError, volume: Volume }
 
@@ -71,7 +78,7 @@ pub fn Volume.max_size(device: Device) -> Size {
 
 fn names_per_page(device: Device) -> Int { device.geometry().page_size / name_size - 1 }
 
-pub fn Volume.new(take device: Device, size: Size) -> Volume fails VolumeError {
+pub fn Volume.new(take device: Device, size: Size) -> Volume fails DeviceRefused {
   claim succeeds
     == (fits(size, old device) and old device.used == 0 and (old device).root(map_root) is none)
   claim if succeeds {
@@ -79,12 +86,17 @@ pub fn Volume.new(take device: Device, size: Size) -> Volume fails VolumeError {
   }
 
   claim if succeeds { identical(result.device, old device) }
+  claim if fails refused { identical(refused.device, old device) }
   claim never panics
 
+  check_new_volume(device, size) catch reason { fail DeviceRefused { reason, device: take device } }
+  Volume { device, names: List.filled(size, unwritten) }
+}
+
+fn check_new_volume(device: Device, size: Size) fails VolumeError {
   if device.geometry().page_size < min_page_size { fail :small_pages }
   if size > Volume.max_size(device) { fail :too_large }
   if device.used > 0 or device.read_root(map_root) is not none { fail :in_use }
-  Volume { device, names: List.filled(size, unwritten) }
 }
 
 pub fn Volume.size(self) -> Size { @names.size }
@@ -313,10 +325,28 @@ fn root_page(page_size: Count, size: u32, first: Name) -> List<u8> {
 }
 
 // Finds a closed volume from its root, and takes its map back into memory.
-pub fn Volume.open(take device: Device) -> Volume fails VolumeError {
+pub fn Volume.open(take device: Device) -> Volume fails DeviceRefused {
   claim succeeds == has_closed_volume(old device)
   claim if succeeds { result.is_saved_on(old device) }
   claim if succeeds { keeps_other_roots(old device, result.device) }
+  claim if fails refused { identical(refused.device, old device) }
+  claim never panics
+  claim terminates
+
+  (first, names) = find_closed_volume(device) catch reason {
+    fail DeviceRefused { reason, device: take device }
+  }
+
+  free_map(edit device, first, names.size)
+  device.clear_root(map_root)
+  Volume { device, names }
+}
+
+// Returns the name of the saved map's first page, and the names that the map lists.
+fn find_closed_volume(device: Device) -> (Name, List<Name>) fails VolumeError {
+  claim succeeds == has_closed_volume(device)
+  claim if succeeds { saved_names(device) is some(saved) and saved == result.1 }
+  claim if succeeds { listed(device, result.0, result.1.size) is not none }
   claim never panics
   claim terminates
 
@@ -336,9 +366,7 @@ pub fn Volume.open(take device: Device) -> Volume fails VolumeError {
   pages = size.ceil_div(names_per_page(device))
   prove pages == map_pages(size, device)
   if device.used != names.count(name => name != unwritten) + pages { fail :in_use }
-  free_map(edit device, first, size)
-  device.clear_root(map_root)
-  Volume { device, names }
+  (first, names)
 }
 
 // Reads the saved map into memory.

@@ -18,11 +18,19 @@ test "a block reads as its last write, until it's trimmed" {
 
 test "a volume has to fit, on a device that nobody else is using" {
   var device = Device.new(small)
-  expect Volume.new(device, Volume.max_size(device) + 1) fails :too_large
-  expect Volume.new(Device.new(Geometry { ..small, page_size: 15 }), 0) fails :small_pages
-  expect Volume.new(Volume.new(device, 0).close(), 1) fails :in_use
+  expect Volume.new(device, Volume.max_size(device) + 1) fails DeviceRefused {
+    reason: :too_large,
+    ..,
+  }
+
+  expect Volume.new(Device.new(Geometry { ..small, page_size: 15 }), 0) fails DeviceRefused {
+    reason: :small_pages,
+    ..,
+  }
+
+  expect Volume.new(Volume.new(device, 0).close(), 1) fails DeviceRefused { reason: :in_use, .. }
   _ = device.write(0, page_of(1))
-  expect Volume.new(device, 1) fails :in_use
+  expect Volume.new(device, 1) fails DeviceRefused { reason: :in_use, .. }
 }
 
 test "a late notice doesn't undo a newer write" {
@@ -133,31 +141,31 @@ test "a volume is found again after the device has cleaned without it" {
   volume = Volume.open(device)
   expect volume.size() == 3 and volume.read(2) is none
   expect volume.read(0) == page_of(0)[..] and volume.read(1) == page_of(1)[..]
-  expect Volume.open(volume.device) fails :no_volume
+  expect Volume.open(volume.device) fails DeviceRefused { reason: :no_volume, .. }
 }
 
 test "a volume isn't opened if someone else acknowledged its moves" {
   var device = closed_volume()
   expect device.clean() == :erased
   device.acknowledge(try device.notice())
-  expect Volume.open(device) fails :damaged
+  expect Volume.open(device) fails DeviceRefused { reason: :damaged, .. }
 }
 
 test "a volume isn't opened beside someone else's blocks" {
   var device = closed_volume()
   _ = device.write(2, page_of(2))
-  expect Volume.open(device) fails :in_use
+  expect Volume.open(device) fails DeviceRefused { reason: :in_use, .. }
 }
 
 test "a root that the volume didn't write is refused" (size: u32, first: u64) {
   var device = Device.new(small)
-  expect Volume.open(device) fails :no_volume
+  expect Volume.open(device) fails DeviceRefused { reason: :no_volume, .. }
   device.write_root(map_root, page_of(0))
-  expect Volume.open(device) fails :no_volume
+  expect Volume.open(device) fails DeviceRefused { reason: :no_volume, .. }
 
   if size == 0 { return }
   device.write_root(map_root, concat([magic, size.le_bytes(), first.le_bytes()]))
-  expect Volume.open(device) fails :damaged
+  expect Volume.open(device) fails DeviceRefused { reason: :damaged, .. }
 }
 
 test "a map whose page is also one of its blocks is refused" {
@@ -166,7 +174,7 @@ test "a map whose page is also one of its blocks is refused" {
   expect device.write(0, concat([unwritten.bits().le_bytes(), itself.bits().le_bytes()])) == itself
   _ = device.write(5, page_of(5))  // This makes the count of blocks come out right.
   device.write_root(map_root, concat([magic, u32(1).le_bytes(), itself.bits().le_bytes()]))
-  expect Volume.open(device) fails :damaged
+  expect Volume.open(device) fails DeviceRefused { reason: :damaged, .. }
 }
 
 test "a map that goes on past the volume's size is refused" {
@@ -176,7 +184,7 @@ test "a map that goes on past the volume's size is refused" {
   expect device.free(Name.from_bits(first_page.load_le64(0)))
   root.store_le32(4, 1)
   device.write_root(0, root)
-  expect Volume.open(device) fails :damaged
+  expect Volume.open(device) fails DeviceRefused { reason: :damaged, .. }
 }
 
 test "a map whose page links to itself is refused" {
@@ -186,7 +194,90 @@ test "a map whose page links to itself is refused" {
   expect device.write(map_tag, page) == itself
   _ = device.write(5, page_of(5))  // This makes the count of blocks come out right.
   device.write_root(map_root, concat([magic, u32(2).le_bytes(), itself.bits().le_bytes()]))
-  expect Volume.open(device) fails :damaged
+  expect Volume.open(device) fails DeviceRefused { reason: :damaged, .. }
+}
+
+// These two expect a refusal, and return the device that's handed back.
+fn refused_open(take device: Device, reason: VolumeError) -> Device {
+  _ = Volume.open(device) catch refused {
+    expect refused.reason == reason and "{refused}" == "{reason}"
+    return refused.device
+  }
+
+  panic("the device should have been refused")
+}
+
+fn refused_new(take device: Device, size: Size, reason: VolumeError) -> Device {
+  _ = Volume.new(device, size) catch refused {
+    expect refused.reason == reason and "{refused}" == "{reason}"
+    return refused.device
+  }
+
+  panic("the device should have been refused")
+}
+
+// Expects the device to open as the volume that `closed_volume` saved.
+fn expect_whole_volume(take device: Device) {
+  volume = Volume.open(device)
+  expect volume.size() == 3 and volume.read(2) is none
+  expect volume.read(0) == page_of(0)[..] and volume.read(1) == page_of(1)[..]
+}
+
+test "a device that's refused for a stray block opens once that's freed" {
+  var device = closed_volume()
+  expect device.used == 5 and device.room() == 21 and device.counts.writes == 8
+  stray = device.write(2, page_of(2))
+  device = refused_open(device, :in_use)
+  expect device.used == 6 and device.room() == 20 and device.counts.writes == 9
+  expect device.free(stray)
+  expect_whole_volume(device)
+}
+
+test "a device that's refused for a damaged root keeps its map, and opens once that's mended" {
+  var device = closed_volume()
+  root = copy try device.read_root(0)
+  device.write_root(0, concat([magic, u32(2).le_bytes(), root[8..]]))
+  before = copy device
+  device = refused_open(device, :damaged)
+  expect device.used == 5
+
+  var link = Name.from_bits(root.load_le64(8))
+  for _ in 0..3 {
+    page = try device.read(link)
+    expect before.read(link) == page
+    link = Name.from_bits(page.load_le64(0))
+  }
+
+  device.write_root(0, root)
+  expect_whole_volume(device)
+}
+
+test "a device that's refused for an acknowledged move keeps its blocks and its other notice" {
+  var device = closed_volume()
+  expect device.clean() == :erased and device.pending() == 2
+  first = try device.notice(0)
+  second = try device.notice(1)
+  device.acknowledge(first)
+  device = refused_open(device, :damaged)
+  expect device.used == 5 and device.pending() == 1 and device.notice() == second
+  expect device.read(first.new_name) == page_of(0)[..]
+  expect device.read(second.new_name) == page_of(1)[..]
+}
+
+test "a new device can still be given a volume after two refusals" {
+  var device = refused_open(Device.new(small), :no_volume)
+  device = refused_new(device, 10, :too_large)
+  expect Volume.new(device, 9).size() == 9
+}
+
+test "a closed volume still opens after a new one was refused in its place" {
+  expect_whole_volume(refused_new(closed_volume(), 1, :in_use))
+}
+
+test "a device whose pages are too small for a volume keeps its blocks" {
+  var device = Device.new(Geometry { ..small, page_size: 2 })
+  name = device.write(0, "ab")
+  expect refused_new(device, 0, :small_pages).read(name) == "ab"
 }
 
 type PageSize = Int where min_page_size <= it <= 100
