@@ -1,5 +1,6 @@
 import codec
 import random
+import sim
 import ./flash { Geometry }
 
 const small = Geometry { erase_blocks: 8, pages_per_erase_block: 4, page_size: 16 }
@@ -278,6 +279,31 @@ test "a device whose pages are too small for a volume keeps its blocks" {
   var device = Device.new(Geometry { ..small, page_size: 2 })
   name = device.write(0, "ab")
   expect refused_new(device, 0, :small_pages).read(name) == "ab"
+}
+
+test "making, opening and closing never copy the flash, whether they succeed or fail" {
+  geometry = Geometry { erase_blocks: 16, pages_per_erase_block: 16, endurance: 0 }
+  page = List.filled(geometry.page_size, u8(1))
+  allocated = sim.bytes_allocated(() => {
+    var device = refused_open(Device.new(geometry), :no_volume)
+    device = refused_new(device, geometry.pages(), :too_large)
+    device = refused_new(Volume.new(device, 2).close(), 1, :in_use)
+    stray = device.write(2, page)
+    device = refused_open(device, :in_use)
+    expect device.free(stray)
+
+    root = copy (device.read_root(0) else panic("a closed volume has a root"))
+    device.write_root(0, concat([magic, page[magic.size..]]))
+    device = refused_open(device, :damaged)
+    device.write_root(0, root)
+
+    var volume = Volume.open(device)
+    while volume.device.room() > 0 { volume.write(0, page) }
+    expect refused_close(volume).read(0) == page[..]
+  })
+
+  flash_size = geometry.pages() * geometry.page_size
+  expect flash_size < allocated < flash_size + flash_size / 4
 }
 
 type PageSize = Int where min_page_size <= it <= 100
