@@ -30,7 +30,30 @@ fn main() {
 | `repair()`, `clean()` | Handle the waiting notices, or clean one erase block, sooner than `write` would. |
 | `close()`, `Volume.open(device)` | Save the map on the device under root 0, and find it again. |
 
-`close` uses up its volume even if it fails, as it can on flash that's nearly worn out. To keep the data in that case, call `(copy volume).close()`, which needs memory for a second flash. `Volume.new` and `Volume.open` use up their device in the same way.
+### Getting a volume or a device back
+`close` can fail on flash that's nearly worn out, since a volume holds back no erased pages for its map. Its failure is a `CloseRefused`, which has the `reason` and the `volume`. You can go on using that volume, and try to close it again.
+
+`Volume.new` and `Volume.open` fail with a `DeviceRefused`, which has the `reason` and the `device`, just as you gave it. The reason is `:small_pages`, `:too_large`, `:in_use`, `:no_volume` or `:damaged`.
+
+```stet
+import lab/nameless { CloseRefused, Device, DeviceRefused, Geometry, Volume }
+
+fn main() {
+  blank = Device.new(Geometry { erase_blocks: 8, pages_per_erase_block: 4, page_size: 16, endurance: 0 })
+  var disk = Volume.open(blank) catch DeviceRefused { reason: :no_volume, device } {
+    Volume.new(device, 2)
+  }
+
+  loop { disk.write(0, "sixteen bytes ok") catch :worn_out { break } }
+
+  _ = disk.close() catch CloseRefused { reason, volume } {
+    Console.print("not closed: {reason}")
+    if volume.read(0) is some(bytes) { Console.print("block 0: {bytes.utf8_lossy()}") }
+  }
+}
+```
+
+None of this copies the flash. Go on with the value that comes back, because if you use the one that you passed in again (`blank` or `disk` here), Stet has to copy it for the call.
 
 ## With a host of your own
 Tag each write with something that says which pointer is its own. When the device is `:waiting`, repair those pointers and acknowledge.
@@ -112,6 +135,8 @@ These hold for every geometry and endurance, and for any sequence of calls. prov
 **Volumes**
 - A block reads as the last thing that was written to it, or as none if it's new or trimmed. Nothing else changes it, including repair, cleaning and a write that fails.
 - A write of the right size, or a `close`, fails only with `:worn_out`, and only as above.
+- A `close` that fails hands back a volume with the same size and blocks. Its device has the same roots, `used` and number of writes, so no part of the map was written.
+- When `Volume.new` or `Volume.open` refuses, the device that comes back is identical to the one that was given.
 - A volume that was closed can be opened, however much the device has cleaned in between, and has the same size and blocks.
 - `Volume.open` succeeds only if root 0 leads to a whole map, each name in it leads to a block with the right tag, and the device has no other blocks. The volume then has just those blocks. There's no checksum, so someone who rewrites the root or the map to match can still change a volume.
 - A volume leaves roots 1 to 3 alone.
@@ -123,8 +148,9 @@ These hold for every geometry and endurance, and for any sequence of calls. prov
 ## What's only tested
 - That the device's memory is under 50 KB, and the same for any size of flash.
 - That the cleaner takes the emptiest of its samples. The proofs only say that each erase block it takes is worth cleaning, so amplification and speed are only measured.
-- Which error `Volume.open` or `Volume.new` gives when it refuses a device.
+- Which reason `Volume.open` or `Volume.new` gives when it refuses a device.
+- That those two and `close` don't copy the flash.
 
-The device is also tested against a plain model, and the volume against a plain array, both on flash that lasts and on flash that wears out. One script works a volume on a million pages.
+The device is also tested against a plain model, and the volume against a plain array, both on flash that lasts and on flash that wears out. One script works a volume on a million pages, and another wears out 256 MiB of flash and reads every block after `close` fails.
 
 Power cuts, bit errors, timing and wear leveling aren't simulated.
