@@ -333,20 +333,22 @@ pub fn Volume.open(take device: Device) -> Volume fails DeviceRefused {
   claim never panics
   claim terminates
 
-  (first, names) = find_closed_volume(device) catch reason {
+  SavedMap { names, pages } = find_closed_volume(device) catch reason {
     fail DeviceRefused { reason, device: take device }
   }
 
-  free_map(edit device, first, names.size)
+  free_map(edit device, pages)
   device.clear_root(map_root)
   Volume { device, names }
 }
 
-// Returns the name of the saved map's first page, and the names that the map lists.
-fn find_closed_volume(device: Device) -> (Name, List<Name>) fails VolumeError {
+// The names that a saved map lists, and those of its own pages.
+type SavedMap { names: List<Name>, pages: List<Name> }
+
+fn find_closed_volume(device: Device) -> SavedMap fails VolumeError {
   claim succeeds == has_closed_volume(device)
-  claim if succeeds { saved_names(device) is some(saved) and saved == result.1 }
-  claim if succeeds { listed(device, result.0, result.1.size) is not none }
+  claim if succeeds { saved_names(device) is some(saved) and saved == result.names }
+  claim if succeeds { result.has_its_pages(device) }
   claim never panics
   claim terminates
 
@@ -355,32 +357,32 @@ fn find_closed_volume(device: Device) -> (Name, List<Name>) fails VolumeError {
   size = Int(root.load_le32(4))
   if size > Volume.max_size(device) { fail :damaged }
 
-  first = Name.from_bits(root.load_le64(8))
-  names = read_map(device, first, size)
-  for block, name in names {
-    invariant leads_to_blocks(names[..block], device)
+  map = read_map(device, Name.from_bits(root.load_le64(8)), size)
+  for block, name in map.names {
+    invariant leads_to_blocks(map.names[..block], device)
 
     if name != unwritten and device.tag(name) != u64(block) { fail :damaged }
   }
 
-  pages = size.ceil_div(names_per_page(device))
-  prove pages == map_pages(size, device)
-  if device.used != names.count(name => name != unwritten) + pages { fail :in_use }
-  (first, names)
+  if device.used != map.names.count(name => name != unwritten) + map.pages.size { fail :in_use }
+  map
 }
 
 // Reads the saved map into memory.
-fn read_map(device: Device, first: Name, size: Size) -> List<Name> fails VolumeError {
+fn read_map(device: Device, first: Name, size: Size) -> SavedMap fails VolumeError {
   proved require fits(size, device)
 
   spec whole = listed(device, first, size)
 
-  claim if whole is some(saved) { succeeds and result == saved } else { fails :damaged }
+  claim if whole is some(saved) { succeeds and result.names == saved } else { fails :damaged }
+  claim if succeeds { result.has_its_pages(device) }
   claim never panics
   claim terminates
 
-  var next = first, names = List<Name>()
+  var next = first, names = List<Name>(), pages = List<Name>()
   names.reserve(size)
+  pages.reserve(size.ceil_div(names_per_page(device)))
+  spec var counts = List<Int>()  // How many names were left to read at each of `pages`.
   while names.size < size {
     invariant names.size <= size
     invariant if listed(device, next, size - names.size) is some(rest) {
@@ -389,11 +391,31 @@ fn read_map(device: Device, first: Name, size: Size) -> List<Name> fails VolumeE
       whole is none
     }
 
+    invariant pages.size + map_pages(size - names.size, device) == map_pages(size, device)
+    invariant counts.size == pages.size
+    invariant if whole is not none {
+      are_map_pages(pages, device) and every at, earlier in pages {
+        listed(device, earlier, counts[at]) is not none
+          and size - names.size <= max(counts[at] - names_per_page(device), 0)
+      }
+    }
+
     decreases size - names.size
 
     spec done = names
     page = device.read(next) else fail :damaged
     if device.tag(next) != map_tag { fail :damaged }
+    prove if whole is not none {
+      every at in 0..pages.size { device.block(pages[at]) != device.block(next) }
+    } by {
+      prove every at in 0..pages.size { device.block(pages[at]) != device.block(next) } by {
+        map_pages_differ(device, pages[at], counts[at], next, size - names.size)
+      }
+    }
+
+    proof one_page_fewer(size - names.size, names_per_page(device))
+    spec counts += [size - names.size]
+    pages.push(next)
     next = Name.from_bits(page.load_le64(0))
     for at in 0..min(names_per_page(device), size - names.size) {
       invariant names == done + names_in(page, at)
@@ -403,33 +425,24 @@ fn read_map(device: Device, first: Name, size: Size) -> List<Name> fails VolumeE
   }
 
   if next != unwritten { fail :damaged }
-  names
+  SavedMap { names, pages }
 }
 
-// Frees the pages of a saved map that's known to be whole.
-fn free_map(edit device: Device, first: Name, size: Size) {
-  proved require fits(size, device) and listed(device, first, size) is not none
-  claim device.used == old device.used - map_pages(size, device)
+fn free_map(edit device: Device, pages: [Name]) {
+  proved require are_map_pages(pages, device)
+  claim device.used == old device.used - pages.size
   claim keeps_data(old device, device) and device.keeps_roots(old device)
   claim never panics
   claim terminates
 
-  var next = first, left = Int(size)
-  while left > 0 {
-    invariant 0 <= left <= size and listed(device, next, left) is not none
+  for at, page in pages {
+    invariant device.used == old device.used - at
     invariant keeps_data(old device, device) and device.keeps_roots(old device)
-    invariant device.used - map_pages(left, device) == old device.used - map_pages(size, device)
-    decreases left
+    invariant every later in at..pages.size {
+      device.block(pages[later]) == (old device).block(pages[later])
+    }
 
-    spec before = device
-    spec total = left
-    link = next
-    page = device.read(link) else panic("the map is whole")
-    next = Name.from_bits(page.load_le64(0))
-    left -= min(left, names_per_page(device))
-    _ = device.free(link)
-    proof later_pages_are_kept(before, device, link, total, next, left)
-    proof one_page_fewer(total, names_per_page(device))
+    _ = device.free(page)
   }
 }
 

@@ -107,29 +107,17 @@ proof fn map_pages_differ(device: Device, first: Name, total: Int, later: Name, 
   }
 }
 
-// Freeing the first page of a map leaves the rest of it alone.
-proof fn later_pages_are_kept(
-  before: Device,
-  after: Device,
-  first: Name,
-  total: Int,
-  later: Name,
-  count: Int,
-) {
-  require listed(before, first, total) is not none, listed(before, later, count) is not none
-  require count <= max(total - names_per_page(before), 0), after.geometry() == before.geometry()
-  require every name: Name {
-    before.block(name) == before.block(first) or after.block(name) == before.block(name)
+// Each name leads to a different page of a map, so freeing one leaves the others alone.
+spec fn are_map_pages(pages: [Name], device: Device) -> Bool {
+  every at, page in pages {
+    device.block(page) is some(block)
+      and block.tag == map_tag
+      and every earlier in 0..at { device.block(pages[earlier]) != device.block(page) }
   }
+}
 
-  decreases max(count, 0)
-  claim listed(after, later, count) == listed(before, later, count)
-
-  if count > 0 and before.block(later) is some(page) {
-    map_pages_differ(before, first, total, later, count)
-    left = count - min(count, names_per_page(before))
-    later_pages_are_kept(before, after, first, total, name_at(page.bytes, 0), left)
-  }
+spec fn SavedMap.has_its_pages(self, device: Device) -> Bool {
+  @pages.size == map_pages(@names.size, device) and are_map_pages(@pages, device)
 }
 
 pub proof fn a_closed_volume_is_kept(volume: Volume, before: Device, after: Device) {
