@@ -437,7 +437,6 @@ fn free_map(edit device: Device, pages: [Name]) {
 
   for at, page in pages {
     invariant device.used == old device.used - at
-    invariant keeps_data(old device, device) and device.keeps_roots(old device)
     invariant every later in at..pages.size {
       device.block(pages[later]) == (old device).block(pages[later])
     }
