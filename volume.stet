@@ -405,10 +405,10 @@ fn read_map(device: Device, first: Name, size: Size) -> SavedMap fails VolumeErr
     spec done = names
     page = device.read(next) else fail :damaged
     if device.tag(next) != map_tag { fail :damaged }
-    prove if whole is not none {
-      every at in 0..pages.size { device.block(pages[at]) != device.block(next) }
+    prove every at in 0..pages.size {
+      whole is none or device.block(pages[at]) != device.block(next)
     } by {
-      prove every at in 0..pages.size { device.block(pages[at]) != device.block(next) } by {
+      if whole is not none {
         map_pages_differ(device, pages[at], counts[at], next, size - names.size)
       }
     }
