@@ -13,6 +13,7 @@ None.
 7. The supplied host gives me the last thing that I wrote to each block, and I never have to handle a move.
 8. A close that fails never costs me a block that I could read before it.
 9. When making or opening a volume is refused, I get my device back just as I gave it.
+10. The most worn and least worn erase blocks never differ by more than my wear gap, if I gave one. Rules 1 to 9 hold with a gap too.
 
 ## Other rules that a user would notice
 - A device's capacity is its pages, less two erase blocks and a page for each root. A geometry that leaves none is refused. Flash has fewer than 2^32 pages, since a name has 32 bits for the page.
@@ -22,9 +23,13 @@ None.
 - Freeing a block leaves its notices in the queue, and they still have to be acknowledged.
 - A write that fails with `:waiting` or `:worn_out` may have cleaned, and so may have added notices.
 - A worn-out erase block is never cleaned again, but its blocks can still be read.
-- The flash has worn out when a write has no room and no erase block is worth cleaning. Nothing levels wear, so erase blocks full of data that never changes may then still have most of their life.
-- If none of the cleaner's samples is worth cleaning, it takes the next erase block that is, going on from the last one that it found that way. That needn't be the emptiest.
-- The erase block that was erased last is written first. So a host that cleans sooner than it has to wears a few erase blocks, while others stay unused.
+- The flash has worn out when a write has no room and no erase block is worth cleaning. With a wear gap, every erase block is then within the gap of its endurance. Without one, those full of data that never changes may still have most of their life.
+- If none of the cleaner's samples is worth cleaning, it takes the next erase block that is, going on from the last one that it found that way. That needn't be the emptiest. With a wear gap, it passes over those that the gap doesn't let it erase yet.
+- Without a wear gap, the erase block that was erased last is written first. So a host that cleans sooner than it has to wears a few erase blocks, while others stay unused. With a gap, erase blocks are written in the order in which they were erased, and new ones come first, from number 0 up.
+- A wear gap is a whole number from 1 up. It leaves the capacity as it is, and takes one page of room.
+- With a gap, the cleaner may take a full erase block that has no freed page, so a `clean` may gain no room. Its moves are ordinary ones. They and its erase count as leveling, even if the host frees one of its pages while the cleaner waits.
+- There's nothing to clean exactly when no erase block is worth cleaning, whether or not the gap allows that erase yet. So an idle device doesn't wear itself.
+- The gap is never a reason to refuse a write, a request for room or a close.
 - A full forwarding table only holds up a move that needs a notice. Cleaning can still move a root, or erase an erase block that has no blocks left.
 - The same calls always give the same names and moves.
 - A volume needs pages of at least 16 bytes, and a device with no blocks and an empty root 0. It sets aside capacity for its saved map, which takes about 8 bytes a block, but wear can use that up.
