@@ -494,6 +494,29 @@ pub fn Device.most_erases(self) -> Int {
   most
 }
 
+// How many times the least worn erase block has been erased. It reads every header on the flash.
+pub fn Device.fewest_erases(self) -> Int {
+  claim any header in @flash.headers { header.erases == result }
+  claim every header in @flash.headers { header.erases >= result }
+
+  var fewest = Int(@flash.headers[0].erases)
+  for header in @flash.headers {
+    invariant any fresh in @flash.headers { fresh.erases == fewest }
+
+    fewest = min(fewest, Int(header.erases))
+  }
+
+  fewest
+}
+
+// How many times one erase block has been erased, or none if the flash has none of that number.
+pub fn Device.erases_of(self, erase_block: Int) -> Int? {
+  claim never panics
+  claim (result is not none) == (0 <= erase_block < @geometry().erase_blocks)
+
+  Int((try @flash.headers.get(erase_block)).erases)
+}
+
 // The claims above are written in terms of these definitions, which are never compiled.
 
 pub spec data Block { tag: u64, bytes: List<u8> }
