@@ -125,7 +125,7 @@ pub fn Device.new(
   capacity = geometry.pages() - reserve
   if capacity <= 0 { fail TooSmall {} }
   flash = Flash.new(geometry)
-  frontier = Frontier.new(flash)
+  frontier = Frontier.new(flash, :newest_first)
   Device {
     flash,
     forwarding: Forwarding.new(forwarding_limit),

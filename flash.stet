@@ -36,7 +36,7 @@ pub data Spare { tag: u64 = 0, cycle: u32 = 0, use: Use = :unused }
 
 // The header of an erase block. `live` is the number of its pages that are in use, which on a real
 // chip would be a row of bits that are cleared one by one. While it's erased, `next_erased` links
-// it to another that is, so that the device only has to remember the first of them.
+// it to another that is, so that the device only has to remember the ends of the chain.
 pub data Header { erases: u32 = 0, written: u32 = 0, live: u32 = 0, next_erased: u32? }
 
 pub type Flash {
@@ -185,6 +185,14 @@ pub fn Flash.erase(edit self, erase_block: u32, next_erased: u32?) {
   claim never panics
 
   @headers[erase_block] = Header { erases: @headers[erase_block].erases + 1, next_erased }
+}
+
+// Links an erased erase block to the one that's to be written after it.
+pub fn Flash.link(edit self, erase_block: u32, next_erased: u32) {
+  require @headers[erase_block].written == 0
+  claim never panics
+
+  @headers[erase_block].next_erased = next_erased
 }
 
 // The claims above are written in terms of these definitions, which are never compiled.

@@ -3,11 +3,17 @@
 import ./flash { Flash, Header, Use, erased_pages, with_page_written }
 import ./name { Name }
 
+// Which erase block is written next: the one that was erased last, or the one that was erased
+// first.
+pub type Order = newest_first | oldest_first
+
 // Where the next page will be written. Pages go into the open erase block until it's full, and then
 // into the first of the erased ones. `room` counts the erased pages in all of them.
 pub type Frontier {
+  pub readonly order: Order,
   open: u32?,
   first_erased: u32?,
+  last_erased: u32,  // This means nothing while none is erased.
   pub readonly room: Size,
 
   // The erased erase blocks, in the order that their headers link them.
@@ -15,7 +21,7 @@ pub type Frontier {
 }
 
 // The flash has to be new.
-pub fn Frontier.new(flash: Flash) -> Frontier {
+pub fn Frontier.new(flash: Flash, order: Order) -> Frontier {
   claim if flash.is_new() { result.tracks(flash) }
   claim result.room == flash.geometry.pages()
 
@@ -23,8 +29,10 @@ pub fn Frontier.new(flash: Flash) -> Frontier {
   prove if flash.is_new() { erased_pages(flash.headers, size) == flash.geometry.pages() }
 
   Frontier {
+    order,
     open: none,
     first_erased: 0,
+    last_erased: u32(flash.geometry.erase_blocks - 1),
     room: flash.geometry.pages(),
     erased: proof_only(range_list(0, flash.geometry.erase_blocks).map(at => u32.wrap(at))),
   }
@@ -49,7 +57,7 @@ pub fn Frontier.move(edit self, edit flash: Flash, page: u32) -> Name {
   flash.move(page, @advance(flash))
 }
 
-// Erases an erase block, and makes it the first of the erased ones.
+// Erases an erase block, and makes it the first or the last of the erased ones.
 pub fn Frontier.erase(edit self, edit flash: Flash, erase_block: u32) {
   proved require @tracks(flash) and flash.can_recover(erase_block)
   proved require flash.headers[erase_block].live == 0
@@ -62,9 +70,18 @@ pub fn Frontier.erase(edit self, edit flash: Flash, erase_block: u32) {
     sum_bounds(flash.headers, header => size - header.written, 0, size)
   }
 
-  flash.erase(erase_block, @first_erased)
-  @first_erased = erase_block
-  @erased = proof_only([erase_block] + @erased)
+  if @order is :oldest_first and @first_erased is not none {
+    flash.erase(erase_block, none)
+    flash.link(@last_erased, erase_block)
+    @last_erased = erase_block
+    @erased = proof_only(@erased + [erase_block])
+  } else {
+    flash.erase(erase_block, @first_erased)
+    if @first_erased is none { @last_erased = erase_block }
+    @first_erased = erase_block
+    @erased = proof_only([erase_block] + @erased)
+  }
+
   @room += flash.geometry.pages_per_erase_block
 }
 
@@ -102,6 +119,7 @@ spec fn Frontier.matches(self, headers: [Header], size: Int) -> Bool {
   @room == erased_pages(headers, size)
     and (if @open is some(open) { open < headers.size and 0 < headers[open].written < size })
     and @first_erased == @erased.first()
+    and (if @erased.last() is some(last) { @last_erased == last })
     and @erased.all_distinct(erase_block => erase_block)
     and (every at, erase_block in @erased {
       erase_block < headers.size
