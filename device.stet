@@ -413,7 +413,7 @@ pub fn Device.clean(edit self) -> Cleaning {
   claim @room() > old @room() - @geometry().pages_per_erase_block
 
   victim = @victim else {
-    erase_block = @chooser.choose(@flash) else return :nothing_to_clean
+    erase_block = @chooser.choose(@flash, @flash.geometry.endurance) else return :nothing_to_clean
     Victim { erase_block, next_page: @flash.first_page(erase_block) }
   }
 
