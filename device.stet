@@ -9,6 +9,7 @@ import ./flash {
 }
 import ./forwarding { Forwarding, ForwardingLimit, Notice, both_names_lead_to_one_place, forwarded }
 import ./frontier { Frontier, every_page_is_accounted_for }
+import ./leveler { Leveler, WearGap }
 import ./name { Name }
 import ./victim { Chooser }
 
@@ -53,11 +54,20 @@ pub NotOldest is Shown {
 // How a call of `clean` ended.
 pub type Cleaning = erased | waiting | nothing_to_clean
 
-// The pages that the host has written, the pages that cleaning has moved, and the erases.
-pub data Counts { writes: Int = 0, moves: Int = 0, erases: Int = 0 }
+// The pages that the host has written, the pages that cleaning has moved, and the erases. The
+// leveling moves and erases are those of erase blocks that had no freed page when the cleaner took
+// them. `moves` and `erases` include them.
+pub data Counts {
+  writes: Int = 0,
+  moves: Int = 0,
+  erases: Int = 0,
+  leveling_moves: Int = 0,
+  leveling_erases: Int = 0,
+}
 
-// The erase block that's being cleaned, and the first of its pages that may still be live.
-type Victim { erase_block: u32, next_page: u32 }
+// The erase block that's being cleaned, and the first of its pages that may still be live. It's
+// leveling if it had no freed page when it was taken.
+type Victim { erase_block: u32, next_page: u32, is_leveling: Bool }
 
 // Every field but `flash` is the device's memory, and only `forwarding` holds a list.
 pub type Device {
@@ -65,6 +75,7 @@ pub type Device {
   forwarding: Forwarding,
   frontier: Frontier,
   chooser: Chooser,
+  leveler: Leveler?,
   victim: Victim? = none,
   root_pages: [u32?; root_count] = [none; root_count],
 
@@ -100,11 +111,13 @@ pub type Device {
   }
 
 // `forwarding_limit` is the most moves that can wait to be acknowledged. `samples` is the number of
-// erase blocks that the cleaner compares each time that it chooses one.
+// erase blocks that the cleaner compares each time that it chooses one. With a `wear_gap`, the
+// erase counts of two erase blocks never differ by more than that.
 pub fn Device.new(
   geometry: Geometry,
   forwarding_limit: ForwardingLimit = 1024,
   samples: Count = 32,
+  wear_gap: WearGap? = none,
 ) -> Device fails TooSmall {
   claim if succeeds {
     result.notices().size == 0 and result.forwarding_limit() == forwarding_limit
@@ -115,6 +128,7 @@ pub fn Device.new(
   }
 
   claim if succeeds { result.used == 0 and result.geometry() == geometry }
+  claim if succeeds { result.wear_gap() == wear_gap }
   claim if succeeds {
     every root in 0..root_count { result.root(root) is none }
   }
@@ -125,17 +139,20 @@ pub fn Device.new(
   capacity = geometry.pages() - reserve
   if capacity <= 0 { fail TooSmall {} }
   flash = Flash.new(geometry)
-  frontier = Frontier.new(flash, :newest_first)
+  frontier = Frontier.new(flash, if wear_gap is none { :newest_first } else { :oldest_first })
   Device {
     flash,
     forwarding: Forwarding.new(forwarding_limit),
     frontier,
     chooser: Chooser.new(samples),
+    leveler: wear_gap.map(Leveler.new),
     capacity,
   }
 }
 
 pub fn Device.geometry(self) -> Geometry { @flash.geometry }
+
+pub fn Device.wear_gap(self) -> WearGap? { @leveler?.gap }
 
 // Stores one page of data, and returns its name. The tag comes back in each notice about the block,
 // so that the host can tell which of its pointers to repair.
@@ -348,9 +365,14 @@ pub fn Device.acknowledge(edit self, notice: Notice) fails NotOldest {
 }
 
 // The number of pages that can be written before any cleaning is needed. It leaves out enough to
-// move the live pages of any erase block that's worth cleaning, so the cleaner can always finish.
+// move the live pages of any erase block that the cleaner may take, so it can always finish.
 pub fn Device.room(self) -> Size {
-  max(@frontier.room - (@flash.geometry.pages_per_erase_block - 1), 0)
+  max(@frontier.room - cleaners_room(@flash.geometry, @leveler), 0)
+}
+
+// Only leveling takes an erase block whose pages are all live.
+fn cleaners_room(geometry: Geometry, leveler: Leveler?) -> Size {
+  geometry.pages_per_erase_block - Int(leveler is none)
 }
 
 // Cleans until this many blocks can be written with no further cleaning, and so with no moves.
@@ -398,7 +420,8 @@ fn Device.clean_until(edit self, blocks: Size) fails WriteError {
 }
 
 // Moves the live pages out of one erase block, and erases it. If the forwarding table fills up, it
-// returns `:waiting`, and the next call goes on from the same page.
+// returns `:waiting`, and the next call goes on from the same page. With a wear gap, the erase
+// block may have had no freed page, and then it gains no room.
 pub fn Device.clean(edit self) -> Cleaning {
   claim never allocates
   claim never panics except [add_up]
@@ -412,11 +435,7 @@ pub fn Device.clean(edit self) -> Cleaning {
   claim result is :erased or @room() <= old @room()
   claim @room() > old @room() - @geometry().pages_per_erase_block
 
-  victim = @victim else {
-    erase_block = @chooser.choose(@flash, @flash.geometry.endurance) else return :nothing_to_clean
-    Victim { erase_block, next_page: @flash.first_page(erase_block) }
-  }
-
+  victim = (@victim else @choose_victim()) else return :nothing_to_clean
   proof erase_blocks_are_apart(@flash.geometry, victim.erase_block)
   @victim = victim  // This lets `evacuate` use the room that's kept for the cleaner.
   spec start = self
@@ -427,7 +446,7 @@ pub fn Device.clean(edit self) -> Cleaning {
     invariant @frontier.room - @flash.headers[victim.erase_block].live
       == start.frontier.room - start.flash.headers[victim.erase_block].live
 
-    if not @evacuate(u32(page)) {
+    if not @evacuate(u32(page), victim.is_leveling) {
       @victim = Victim { ..victim, next_page: u32(page) }
       return :waiting
     }
@@ -435,13 +454,32 @@ pub fn Device.clean(edit self) -> Cleaning {
 
   proof an_empty_erase_block_counts_none(@flash, victim.erase_block)
   @frontier.erase(edit @flash, victim.erase_block)
+  if edit @leveler is some(leveler) { leveler.note_erase(@flash, victim.erase_block) }
   @victim = none
   @counts.erases = add_up(@counts.erases, 1)
+  if victim.is_leveling { @counts.leveling_erases = add_up(@counts.leveling_erases, 1) }
   :erased
 }
 
+// Returns none only if no erase block is worth cleaning. Nothing is leveled then, so an idle device
+// doesn't wear itself.
+fn Device.choose_victim(edit self) -> Victim? {
+  erase_limit = @leveler?.erase_limit(@flash) else @flash.geometry.endurance
+  var erase_block = try @chooser.choose(@flash, erase_limit)
+  if @leveler is some(leveler) and leveler.is_ahead(@flash, erase_block) {
+    @chooser.keep(erase_block)
+    erase_block = leveler.least_worn
+  }
+
+  Victim {
+    erase_block,
+    next_page: @flash.first_page(erase_block),
+    is_leveling: @flash.headers[erase_block].live == @flash.geometry.pages_per_erase_block,
+  }
+}
+
 // Moves a page if it's live. Returns false if that has to wait for room in the forwarding table.
-fn Device.evacuate(edit self, page: u32) -> Bool {
+fn Device.evacuate(edit self, page: u32, is_leveling: Bool) -> Bool {
   proved require @victim is some(victim)
     and @flash.erase_block_of(page) == victim.erase_block
     and page < @flash.spares.size
@@ -476,6 +514,7 @@ fn Device.evacuate(edit self, page: u32) -> Bool {
   }
 
   @counts.moves = add_up(@counts.moves, 1)
+  if is_leveling { @counts.leveling_moves = add_up(@counts.leveling_moves, 1) }
   true
 }
 

@@ -6,6 +6,7 @@ pub module
 import ./device
 import ./flash
 import ./forwarding
+import ./leveler
 import ./name
 import ./volume
 
@@ -16,6 +17,7 @@ pub type Geometry = flash.Geometry
 pub type Count = flash.Count
 pub type Endurance = flash.Endurance
 pub type ForwardingLimit = forwarding.ForwardingLimit
+pub type WearGap = leveler.WearGap
 
 // What it tells its host.
 pub type Name = name.Name

@@ -1,6 +1,6 @@
 // Where the wear goes, as a user of the package sees it.
 
-import nameless { Device, Geometry }
+import nameless { Device, Geometry, Name, Volume, WearGap }
 
 const small = Geometry { erase_blocks: 8, pages_per_erase_block: 4, page_size: 16 }
 
@@ -13,17 +13,48 @@ fn wear_of(device: Device) -> List<Int> {
   )
 }
 
+fn expect_within_gap(device: Device) {
+  wear = wear_of(device)
+  expect wear.max() == device.most_erases() and wear.min() == device.fewest_erases()
+  if device.wear_gap() is some(gap) { expect device.most_erases() - device.fewest_erases() <= gap }
+}
+
+fn write_and_free_four(edit device: Device) {
+  names = List.filled_by(4, _ => {
+    name = device.write(9, page_of(9))
+    expect_within_gap(device)
+    name
+  })
+
+  for name in names { expect device.free(name) }
+}
+
 // Writes four blocks, frees them, and cleans until there's nothing to clean.
 fn do_round(edit device: Device) {
-  names = List.filled_by(4, _ => device.write(9, page_of(9)))
-  for name in names { expect device.free(name) }
-  while device.clean() is :erased {}
+  write_and_free_four(edit device)
+  while device.clean() is :erased { expect_within_gap(device) }
+  expect device.clean() == :nothing_to_clean
+}
+
+test "a gap costs one page of room, and no capacity" {
+  level = Device.new(small, wear_gap: 1)
+  plain = Device.new(small)
+  expect level.capacity == 20 and level.room() == 28 and level.wear_gap() == 1
+  expect plain.capacity == 20 and plain.room() == 29 and plain.wear_gap() is none
 }
 
 test "a new device has no wear" {
-  device = Device.new(small)
+  device = Device.new(small, wear_gap: each(none, 1))
   expect device.fewest_erases() == 0 and device.erases_of(7) == 0
   expect device.erases_of(each(8, -1, 1 << 32, Int.min_value())) is none
+}
+
+test "with a gap, new erase blocks are written before one that was just erased" {
+  var level = Device.new(small, wear_gap: 1), plain = Device.new(small)
+  do_round(edit level)
+  do_round(edit plain)
+  expect "{level.write(0, page_of(0))}" == "4@1"
+  expect "{plain.write(0, page_of(0))}" == "0@2"
 }
 
 test "without a gap, a host that cleans early wears one erase block" {
@@ -31,4 +62,111 @@ test "without a gap, a host that cleans early wears one erase block" {
   for _ in 0..20 { do_round(edit device) }
   expect wear_of(device) == [20, 0, 0, 0, 0, 0, 0, 0]
   expect device.most_erases() == 20 and device.fewest_erases() == 0
+  expect device.counts.leveling_erases == 0
+}
+
+test "with a gap, it wears them all in turn" {
+  var device = Device.new(small, wear_gap: each(1, 3, Int.max_value()))
+  for _ in 0..20 { do_round(edit device) }
+  expect wear_of(device) == [3, 3, 3, 3, 2, 2, 2, 2]
+  expect device.counts.moves == 0 and device.counts.leveling_erases == 0
+}
+
+// Fills erase block 0 with three blocks and root 1.
+fn write_cold_data(edit device: Device) -> List<Name> {
+  names = List.filled_by(3, at => device.write(u64(at), page_of(u64(at))))
+  device.write_root(1, page_of(7))
+  names
+}
+
+fn expect_cold_data(device: Device, names: [Name]) {
+  for at, name in names { expect device.read(name) == page_of(u64(at))[..] }
+  expect device.read_root(1) == page_of(7)[..]
+}
+
+test "leveling moves cold data with ordinary notices, and stops when the device is idle" {
+  var device = Device.new(small, wear_gap: 1)
+  names = write_cold_data(edit device)
+  for _ in 0..8 { do_round(edit device) }
+
+  counts = device.counts
+  expect wear_of(device)[0] > 0 and counts.leveling_erases > 0
+  expect counts.leveling_moves == 4 * counts.leveling_erases
+  expect counts.moves == counts.leveling_moves and device.pending() == 3 * counts.leveling_erases
+  expect_cold_data(device, names)
+
+  for _ in 0..100 { expect device.clean() == :nothing_to_clean }
+  expect device.counts == counts
+}
+
+test "leveling waits for a full table" {
+  var device = Device.new(small, forwarding_limit: 1, wear_gap: 1)
+  var names = write_cold_data(edit device), has_waited = false
+  for _ in 0..8 {
+    write_and_free_four(edit device)
+    loop {
+      cleaning = device.clean()
+      expect_within_gap(device)
+      expect_cold_data(device, names)
+      if cleaning is :nothing_to_clean { break }
+      if cleaning is :erased { continue }
+
+      counts = device.counts
+      expect device.pending() == 1 and (has_waited or device.erases_of(0) == 0)
+      expect device.clean() == :waiting and device.counts == counts
+      has_waited = true
+
+      notice = try device.notice()
+      names[Int(notice.tag)] = notice.new_name
+      device.acknowledge(notice)
+    }
+  }
+
+  expect has_waited and device.erases_of(0) == 1
+  expect_cold_data(device, names.filter_map(name => device.locate(name)))
+}
+
+test "an erase still counts as leveling if one of its blocks is freed while it waits" {
+  var device = Device.new(small, forwarding_limit: 1, wear_gap: 1)
+  names = write_cold_data(edit device)
+  while device.pending() == 0 {
+    write_and_free_four(edit device)
+    while device.clean() is :erased {}
+  }
+
+  expect device.free(names[1]) and device.free(names[2]) and device.clean() == :erased
+  expect device.counts.leveling_erases == 1 and device.counts.leveling_moves == 2
+}
+
+// Each of its nine blocks has been written once.
+fn full_volume(geometry: Geometry, wear_gap: WearGap?) -> Volume {
+  var volume = Volume.new(Device.new(geometry, wear_gap: wear_gap), 9)
+  for block in 0..9 { volume.write(block, page_of(u64(block))) }
+  volume
+}
+
+test "with a gap, flash that has worn out has used nearly all of its erases" {
+  wear_gap: WearGap? = each(none, 2)
+  var volume = full_volume(Geometry { ..small, endurance: 20 }, wear_gap), last: u64 = 0
+  loop {
+    volume.write(0, page_of(last + 1)) catch :worn_out { break }
+    last += 1
+    expect_within_gap(volume.device)
+  }
+
+  fewest = volume.device.fewest_erases()
+  expect volume.device.most_erases() == 20
+  expect if wear_gap is none { fewest == 0 } else { fewest >= 18 }
+  expect volume.read(0) == page_of(last)[..]
+  for block in 1..9 { expect volume.read(block) == page_of(u64(block))[..] }
+}
+
+test "a volume opens after much leveling was done without it" {
+  var device = full_volume(small, 1).close()
+  for value in 0..100 { device.write_root(1, page_of(u64(value))) }
+  expect device.fewest_erases() >= 2
+
+  volume = Volume.open(device)
+  expect volume.device.wear_gap() == 1
+  for block in 0..9 { expect volume.read(block) == page_of(u64(block))[..] }
 }

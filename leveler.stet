@@ -1,0 +1,41 @@
+// Keeps the erase counts of any two erase blocks within a gap, in a few words of memory.
+//
+// An erase block that's the whole gap ahead of the least worn one can't be erased. When the cleaner
+// wants it, the least worn are cleaned first, whether or not they have a freed page.
+
+import ./flash { Endurance, Flash }
+
+// The most by which the erase counts of two erase blocks may differ.
+pub type WearGap = Int where it >= 1
+
+// `least_worn` is the first of the erase blocks with the fewest erases. It crosses the flash once
+// each time that number goes up, so following it reads about one header for each erase.
+pub type Leveler { pub readonly gap: WearGap, pub readonly least_worn: u32 = 0 }
+
+// The flash has to be new.
+pub fn Leveler.new(gap: WearGap) -> Leveler { Leveler { gap } }
+
+// The most erases that an erase block may have for now.
+pub fn Leveler.erase_limit(self, flash: Flash) -> Endurance {
+  fewest = @fewest_erases(flash)
+  fewest + min(@gap, flash.geometry.endurance - fewest)
+}
+
+// Whether an erase block is the whole gap ahead of the least worn one.
+pub fn Leveler.is_ahead(self, flash: Flash, erase_block: u32) -> Bool {
+  Int(flash.headers[erase_block].erases) - @fewest_erases(flash) >= @gap
+}
+
+// This has to be called after each erase.
+pub fn Leveler.note_erase(edit self, flash: Flash, erase_block: u32) {
+  if erase_block != @least_worn { return }
+  erases = flash.headers[erase_block].erases
+  if flash.headers[erase_block..].find_where(header => header.erases < erases) is some(distance) {
+    @least_worn += u32(distance)
+  } else {
+    first = flash.headers.find_where(header => header.erases == erases)
+    @least_worn = u32(first else panic("the one that was erased has that many"))
+  }
+}
+
+fn Leveler.fewest_erases(self, flash: Flash) -> Int { flash.headers[@least_worn].erases }
