@@ -196,10 +196,11 @@ test "flash is only worn out when no erase block is worth cleaning" (
   lives: Few,
   limit: Few,
   samples: Few,
+  wear_gap: Few?,
   seed: u32,
 ) {
   geometry = Geometry { ..small, erase_blocks: 10, endurance: lives - 1 }
-  var device = Device.new(geometry, limit, samples), rng = random.new(seed)
+  var device = Device.new(geometry, limit, samples, wear_gap), rng = random.new(seed)
   var names = List.filled_by(1 + rng.below(device.capacity - 1), at => device.write(u64(at), "ab"))
   loop {
     at = rng.below(names.size)
@@ -221,6 +222,101 @@ test "flash is only worn out when no erase block is worth cleaning" (
   expect names.all(name => device.read(name) == "ab".bytes)
 }
 
+// A plain model of the rules for a wear gap, which watches the flash between calls. `erased` has
+// the erase blocks that aren't full, in the order of their erases. `taken` is the flash as it was
+// when the cleaner took the erase block that it's waiting to finish.
+type WearModel {
+  erased: List<Int>,
+  taken: Flash? = none,
+  moves: Int = 0,
+  leveling_moves: Int = 0,
+  leveling_erases: Int = 0,
+}
+
+fn WearModel.check_order(edit self, device: Device) {
+  while @erased.first() is some(first) and device.flash.is_full(u32(first)) { @erased.remove(0) }
+  for at, erase_block in @erased {
+    expect at == 0 or device.flash.headers[erase_block].written == 0
+  }
+}
+
+fn WearModel.clean(edit self, edit device: Device) -> Cleaning {
+  before = copy device
+  cleaning = device.clean()
+  @check_order(device)
+  expect (cleaning is :nothing_to_clean) == (before.garbage(is_worn_out: false) == 0)
+  expect device.counts.erases == before.counts.erases + Int(cleaning is :erased)
+  if cleaning is :nothing_to_clean {
+    expect device.counts == before.counts
+    return cleaning
+  }
+
+  taken = @taken.take() else before.flash
+  @moves += device.counts.moves - before.counts.moves
+  if cleaning is :waiting {
+    @taken = taken
+    return cleaning
+  }
+
+  for erase_block, header in taken.headers {
+    if device.erases_of(erase_block) == Int(header.erases) { continue }
+    @erased.push(erase_block)
+    if header.live == device.geometry().pages_per_erase_block {
+      @leveling_erases += 1
+      @leveling_moves += @moves
+    }
+  }
+
+  @moves = 0
+  expect device.counts.leveling_erases == @leveling_erases
+  expect device.counts.leveling_moves == @leveling_moves
+  cleaning
+}
+
+test "a device with a gap keeps its rules, with cold data and until it wears out" (
+  pages: Few,
+  limit: Few,
+  samples: Few,
+  gap: Few,
+  seed: u32,
+) {
+  geometry = Geometry { ..small, erase_blocks: 10, pages_per_erase_block: pages, endurance: 12 }
+  var device = Device.new(geometry, limit, samples, gap), rng = random.new(seed)
+  var model = WearModel { erased: List.filled_by(geometry.erase_blocks, at => Int(at)) }
+  var names = List.filled_by(1 + rng.below(device.capacity), at => device.write(u64(at), "ab"))
+  hot = 1 + rng.below(names.size)
+  cleans_early = rng.below(2) == 0
+  loop {
+    model.check_order(device)
+    expect device.most_erases() - device.fewest_erases() <= gap
+
+    // One write erases no erase block twice.
+    var trial = copy device
+    trial.write_root(0, "rr") catch _ {}
+    for at, header in device.flash.headers {
+      expect trial.flash.headers[at].erases <= header.erases + 1
+    }
+
+    if device.room() == 0 or (cleans_early and rng.below(3) == 0) {
+      if model.clean(edit device) is :nothing_to_clean and device.room() == 0 { break }
+    } else if rng.below(8) == 0 {
+      device.write_root(rng.below(root_count), "rr")
+    } else {
+      at = rng.below(hot)
+      expect device.free(names[at])
+      names[at] = device.write(u64(at), "ab")
+    }
+
+    if rng.below(2) == 0 and device.notice() is some(notice) {
+      if names[Int(notice.tag)] == notice.old_name { names[Int(notice.tag)] = notice.new_name }
+      device.acknowledge(notice)
+    }
+  }
+
+  expect device.fewest_erases() >= geometry.endurance - gap
+  expect names.all(name => device.read(name) == "ab".bytes)
+}
+
 // All that a device holds, apart from its flash.
 fn Device.memory(self) -> Int? {
   (try bytes.memory_size(self)) - (try bytes.memory_size(@flash))
@@ -228,7 +324,8 @@ fn Device.memory(self) -> Int? {
 
 test "the device's memory is the same for a thousand times the flash, and after use" {
   memory = try Device.new(small).memory()
-  var large = Device.new(Geometry { ..small, erase_blocks: 600, pages_per_erase_block: 40 })
+  geometry = Geometry { ..small, erase_blocks: 600, pages_per_erase_block: 40 }
+  var large = Device.new(geometry, wear_gap: each(none, 1))
   expect memory < 50_000 and large.memory() == memory
 
   for _ in 0..500 {

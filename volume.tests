@@ -309,7 +309,7 @@ test "making, opening and closing never copy the flash, whether they succeed or 
 type PageSize = Int where min_page_size <= it <= 100
 
 test "the largest volume can be closed when it's full" (page_size: PageSize) {
-  device = Device.new(Geometry { ..small, page_size }, forwarding_limit: 1)
+  device = Device.new(Geometry { ..small, page_size }, forwarding_limit: 1, wear_gap: each(none, 1))
   size = Volume.max_size(device)
   var volume = Volume.new(device, size)
   for round in 0..4 {
@@ -369,8 +369,8 @@ fn Volume.expect_worn_out(self, error: WriteError, pages: Size) {
 
 // Compares the largest volume with a plain array, beside a root that isn't the volume's. Returns
 // the number of writes that were refused.
-fn compare_with_array(geometry: Geometry, limit: Small, seed: u32) -> Int {
-  var device = Device.new(geometry, limit)
+fn compare_with_array(geometry: Geometry, limit: Small, wear_gap: Small?, seed: u32) -> Int {
+  var device = Device.new(geometry, limit, wear_gap: wear_gap)
   device.write_root(1, page_of(7))
   size = Volume.max_size(device)
   var volume = Volume.new(device, size), rng = random.new(seed)
@@ -407,12 +407,23 @@ fn compare_with_array(geometry: Geometry, limit: Small, seed: u32) -> Int {
   refused
 }
 
-test "the largest volume acts like a plain array" (pages: Small, limit: Small, seed: u32) {
+test "the largest volume acts like a plain array" (
+  pages: Small,
+  limit: Small,
+  wear_gap: Small?,
+  seed: u32,
+) {
   geometry = Geometry { ..small, erase_blocks: 12, pages_per_erase_block: pages }
-  expect compare_with_array(geometry, limit, seed) == 0
+  expect compare_with_array(geometry, limit, wear_gap, seed) == 0
 }
 
-test "it still does as the flash wears out" (pages: Small, limit: Small, lives: Small, seed: u32) {
+test "it still does as the flash wears out" (
+  pages: Small,
+  limit: Small,
+  lives: Small,
+  wear_gap: Small?,
+  seed: u32,
+) {
   geometry = Geometry {
     ..small,
     erase_blocks: 10,
@@ -420,5 +431,5 @@ test "it still does as the flash wears out" (pages: Small, limit: Small, lives: 
     endurance: lives - 1,
   }
 
-  expect compare_with_array(geometry, limit, seed) > 0
+  expect compare_with_array(geometry, limit, wear_gap, seed) > 0
 }

@@ -9,6 +9,7 @@ type Block { tag: u64, bytes: List<u8>, names: List<Name>, is_freed: Bool = fals
 
 type Model {
   limit: Int,
+  wear_gap: Int?,
   blocks: List<Block> = [],
   notices: List<Notice> = [],
   every_name: List<Name> = [],
@@ -130,6 +131,7 @@ fn Model.take_new_notices(edit self, device: Device) {
 
 fn Model.compare(self, device: Device) {
   expect device.used == @used() and device.most_erases() <= device.geometry().endurance
+  if @wear_gap is some(gap) { expect device.most_erases() - device.fewest_erases() <= gap }
   expect device.pending() == @notices.size and device.pending() <= @limit
   for position, notice in @notices { expect device.notice(position) == notice }
   for root in 0..4 {
@@ -150,7 +152,14 @@ fn Model.compare(self, device: Device) {
 }
 
 type Small = Int where 1 <= it <= 5
-data Shape { extra_erase_blocks: Small, pages_per_erase_block: Small, limit: Small, samples: Small }
+
+data Shape {
+  extra_erase_blocks: Small,
+  pages_per_erase_block: Small,
+  limit: Small,
+  samples: Small,
+  wear_gap: Small?,
+}
 
 // The smallest of these is the smallest flash that holds the reserve and the four roots.
 fn Shape.device(self) -> Device {
@@ -160,11 +169,13 @@ fn Shape.device(self) -> Device {
     page_size: 2,
   }
 
-  Device.new(geometry, @limit, @samples)
+  Device.new(geometry, @limit, @samples, @wear_gap)
 }
 
+fn Shape.model(self) -> Model { Model { limit: @limit, wear_gap: @wear_gap } }
+
 test "the device agrees with the model" (shape: Shape, steps: List<Step>) {
-  var device = shape.device(), model = Model { limit: shape.limit }
+  var device = shape.device(), model = shape.model()
   for step in steps { model.take_step(edit device, step) }
 }
 
@@ -183,7 +194,7 @@ fn random_step(edit rng: random.Rng) -> Step {
 }
 
 test "it still agrees after the flash has been written many times over" (shape: Shape, seed: u32) {
-  var device = shape.device(), model = Model { limit: shape.limit }, rng = random.new(seed)
+  var device = shape.device(), model = shape.model(), rng = random.new(seed)
   for _ in 0..400 { model.take_step(edit device, random_step(edit rng)) }
 }
 
@@ -191,8 +202,8 @@ type FewErases = Endurance where it <= 3
 
 test "it still agrees as the flash wears out" (shape: Shape, endurance: FewErases, seed: u32) {
   geometry = Geometry { ..shape.device().geometry(), endurance }
-  var device = Device.new(geometry, shape.limit, shape.samples)
-  var model = Model { limit: shape.limit }, rng = random.new(seed)
+  var device = Device.new(geometry, shape.limit, shape.samples, shape.wear_gap)
+  var model = shape.model(), rng = random.new(seed)
   for _ in 0..300 { model.take_step(edit device, random_step(edit rng)) }
 
   // This uses up whatever life is left, so that every run also tries flash that has worn out.
