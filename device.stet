@@ -466,7 +466,8 @@ pub fn Device.clean(edit self) -> Cleaning {
 fn Device.choose_victim(edit self) -> Victim? {
   erase_limit = @leveler?.erase_limit(@flash) else @flash.geometry.endurance
   var erase_block = try @chooser.choose(@flash, erase_limit)
-  if @leveler is some(leveler) and leveler.is_ahead(@flash, erase_block) {
+  if @leveler is some(leveler)
+      and leveler.is_due(@flash, erase_block, @frontier.next_erase_block()) {
     @chooser.keep(erase_block)
     erase_block = leveler.least_worn
   }

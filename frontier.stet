@@ -38,6 +38,9 @@ pub fn Frontier.new(flash: Flash, order: Order) -> Frontier {
   }
 }
 
+// The erase block that the next page will go into, if there's room for one.
+pub fn Frontier.next_erase_block(self) -> u32? { @open else @first_erased }
+
 // Writes the next page.
 pub fn Frontier.write(edit self, edit flash: Flash, use: Use, tag: u64, bytes: [u8]) -> Name {
   proved require @tracks(flash) and @room > 0

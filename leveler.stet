@@ -2,6 +2,11 @@
 //
 // An erase block that's the whole gap ahead of the least worn one can't be erased. When the cleaner
 // wants it, the least worn are cleaned first, whether or not they have a freed page.
+//
+// That alone would buy little lifetime, since cold data would go from one little worn erase block
+// to another, and have to move again in the next lap. So the least worn is also cleaned whenever
+// its data would land in one that's the whole gap ahead. There it can rest until the others catch
+// up.
 
 import ./flash { Endurance, Flash }
 
@@ -21,8 +26,14 @@ pub fn Leveler.erase_limit(self, flash: Flash) -> Endurance {
   fewest + min(@gap, flash.geometry.endurance - fewest)
 }
 
+// Whether to clean the least worn erase block before the one that was chosen. `destination` is
+// where the next page will be moved to.
+pub fn Leveler.is_due(self, flash: Flash, chosen: u32, destination: u32?) -> Bool {
+  @is_ahead(flash, chosen) or (destination is some(next) and @is_ahead(flash, next))
+}
+
 // Whether an erase block is the whole gap ahead of the least worn one.
-pub fn Leveler.is_ahead(self, flash: Flash, erase_block: u32) -> Bool {
+fn Leveler.is_ahead(self, flash: Flash, erase_block: u32) -> Bool {
   Int(flash.headers[erase_block].erases) - @fewest_erases(flash) >= @gap
 }
 
