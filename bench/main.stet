@@ -1,7 +1,7 @@
 // Overwrites a volume's blocks at random, and reports the speed and the write amplification, which
 // is the number of pages that the flash writes for each one that the host does.
 
-import nameless { Count, Device, Geometry, Volume }
+import nameless { Count, Device, Geometry, Volume, WearGap }
 import random
 
 fn overwrite(edit volume: Volume, edit rng: random.Rng, count: Size) {
@@ -17,9 +17,10 @@ fn nanoseconds_each(start: MonotonicTime, count: Size) -> Int {
   (Clock.monotonic() - start).micros() * 1000 / count
 }
 
-fn measure(geometry: Geometry, percent_full: Int, samples: Count) {
+fn measure(geometry: Geometry, percent_full: Int, samples: Count, wear_gap: WearGap?) {
   size = geometry.pages() * percent_full / 100
-  var volume = Volume.new(Device.new(geometry, samples: samples), size), rng = random.new(1)
+  device = Device.new(geometry, samples: samples, wear_gap: wear_gap)
+  var volume = Volume.new(device, size), rng = random.new(1)
   var page = List.filled(geometry.page_size, u8(0))
   for block in 0..size {
     page.store_le64(0, u64(block))
@@ -39,20 +40,26 @@ fn measure(geometry: Geometry, percent_full: Int, samples: Count) {
     if volume.read(block)?.le64(0) != u64(block) { panic("block {block} has the wrong data") }
   }
 
+  leveling = if wear_gap is some(gap) { "a gap of {gap}" } else { "no gap" }
   Console.print(
     "{geometry.pages()} pages of {geometry.page_size} bytes, {percent_full}% full, "
-      + "{samples} samples: amplification {amplification.to_fixed(2)}, "
+      + "{samples} samples, {leveling}: amplification {amplification.to_fixed(2)}, "
       + "write {write_time} ns, read {nanoseconds_each(read_start, size)} ns"
   )
+}
+
+fn compare(geometry: Geometry, percent_full: Int, samples: Count) {
+  measure(geometry, percent_full, samples, none)
+  measure(geometry, percent_full, samples, 16)
 }
 
 fn main() {
   // Small pages show the cost of the bookkeeping, and real ones add the cost of copying.
   for samples in [4, 32, 1024] {
-    measure(Geometry { erase_blocks: 4096, page_size: 128 }, 80, samples)
+    compare(Geometry { erase_blocks: 4096, page_size: 128 }, 80, samples)
   }
 
-  measure(Geometry { erase_blocks: 4096, page_size: 128 }, 90, 32)
-  measure(Geometry { erase_blocks: 65_536, page_size: 128 }, 80, 32)
-  measure(Geometry { erase_blocks: 4096, page_size: 4096 }, 80, 32)
+  compare(Geometry { erase_blocks: 4096, page_size: 128 }, 90, 32)
+  compare(Geometry { erase_blocks: 65_536, page_size: 128 }, 80, 32)
+  compare(Geometry { erase_blocks: 4096, page_size: 4096 }, 80, 32)
 }
