@@ -8,7 +8,9 @@ import ./flash {
   erase_blocks_are_apart,
 }
 import ./forwarding { Forwarding, ForwardingLimit, Notice, both_names_lead_to_one_place, forwarded }
-import ./frontier { Frontier, every_page_is_accounted_for }
+import ./frontier {
+  Frontier, discarded_pages_add_up, every_page_is_accounted_for, the_next_is_paced,
+}
 import ./leveler { Leveler, WearGap }
 import ./name { Name }
 import ./victim { Chooser }
@@ -95,11 +97,22 @@ pub type Device {
   // `used` counts the blocks on the flash, and only they and the roots take up live pages.
   claim @used == @flash.named_pages() and @used <= @capacity and @capacity > 0
   claim @flash.live_pages() == @used + @root_pages.count(page => page is not none)
-  claim can_finish_cleaning(@victim, @frontier.room, @flash)
+  claim can_finish_cleaning(@victim, @frontier.room, @flash, @leveler)
+  claim @chooser.is_for(@flash)
+  claim if @leveler is some(leveler) {
+    leveler.tracks(@flash)
+      and @frontier.order is :oldest_first
+      and @frontier.fills_least_worn_first(@flash, leveler.gap)
+  }
+  claim every method { @wear_gap() == (old self).wear_gap() }
   // Every erase is counted, and so is every erased page that's been used, as a write or as a move.
   claim @counts.erases == @flash.total_erases()
   claim @counts.writes + @counts.moves + @frontier.room
     == @flash.geometry.pages() + @counts.erases * @flash.geometry.pages_per_erase_block
+  // The totals include leveling, and there's none without a gap.
+  claim 0 <= @counts.leveling_moves <= @counts.moves
+    and 0 <= @counts.leveling_erases <= @counts.erases
+  claim if @leveler is none { @counts.leveling_moves == 0 and @counts.leveling_erases == 0 }
   claim every method except [write, write_root] { @counts.writes == old @counts.writes }
   // A name that has been given never comes to mean another block, whatever methods are added.
   claim every method {
@@ -429,7 +442,8 @@ pub fn Device.clean(edit self) -> Cleaning {
   claim @keeps_blocks(old self) and @keeps_notices(old self) and @keeps_roots(old self)
   claim if result is :waiting { @notices().size == @forwarding_limit() }
   claim (result is :nothing_to_clean) == not (old self).can_clean()
-  claim if result is :nothing_to_clean { not @can_clean() }
+  claim if result is :nothing_to_clean { not @can_clean() and @counts == old @counts }
+  claim @counts.erases == old @counts.erases + Int(result is :erased)
   claim @has_worked(old self)
   claim if result is :erased { @work_left() < (old self).work_left() }
   claim result is :erased or @room() <= old @room()
@@ -453,21 +467,47 @@ pub fn Device.clean(edit self) -> Cleaning {
   }
 
   proof an_empty_erase_block_counts_none(@flash, victim.erase_block)
+  @erase_victim(victim)
+  :erased
+}
+
+fn Device.erase_victim(edit self, victim: Victim) {
+  proved require @victim == victim and @flash.headers[victim.erase_block].live == 0
+  claim @keeps_blocks(old self) and @keeps_notices(old self) and @keeps_roots(old self)
+  claim @work_left() < (old self).work_left()
+  claim @frontier.room == old @frontier.room + @geometry().pages_per_erase_block
+  claim @counts.erases == old @counts.erases + 1
+  claim never panics except [add_up]
+
+  spec before = @flash
   @frontier.erase(edit @flash, victim.erase_block)
-  if edit @leveler is some(leveler) { leveler.note_erase(@flash, victim.erase_block) }
+  if edit @leveler is some(leveler) {
+    leveler.note_erase(@flash, victim.erase_block, proof_only(before))
+  }
+
   @victim = none
   @counts.erases = add_up(@counts.erases, 1)
   if victim.is_leveling { @counts.leveling_erases = add_up(@counts.leveling_erases, 1) }
-  :erased
 }
 
 // Returns none only if no erase block is worth cleaning. Nothing is leveled then, so an idle device
 // doesn't wear itself.
 fn Device.choose_victim(edit self) -> Victim? {
+  claim identical(self, Device { ..old self, chooser: @chooser })
+  claim (result is none) == not @can_clean()
+  claim if result is some(victim) {
+    may_be_cleaned(victim, @flash, @leveler)
+      and victim.next_page == @flash.first_page(victim.erase_block)
+  }
+
+  claim never panics
+  claim terminates
+
   erase_limit = @leveler?.erase_limit(@flash) else @flash.geometry.endurance
   var erase_block = try @chooser.choose(@flash, erase_limit)
   if @leveler is some(leveler)
       and leveler.is_due(@flash, erase_block, @frontier.next_erase_block()) {
+    proof the_next_is_paced(@frontier, @flash, leveler.gap, leveler.least_worn)  // So that's full.
     @chooser.keep(erase_block)
     erase_block = leveler.least_worn
   }
@@ -484,7 +524,9 @@ fn Device.evacuate(edit self, page: u32, is_leveling: Bool) -> Bool {
   proved require @victim is some(victim)
     and @flash.erase_block_of(page) == victim.erase_block
     and page < @flash.spares.size
+    and is_leveling == victim.is_leveling
   claim if result { not @flash.is_in_use(page) }
+  claim result or @flash.headers[@flash.erase_block_of(page)].live > 0
 
   // Nothing is moved into the victim.
   claim every other in 0..@flash.spares.size {
@@ -606,17 +648,24 @@ pub spec fn Device.is_held_up(self, error: WriteError, blocks: Int) -> Bool {
   }
 }
 
-// A number that falls with each page that cleaning moves, and each erase. Choosing an erase block
-// takes at least one discarded page out of the first term, which outweighs the second.
+// A number that falls with each page that cleaning moves, and each erase. Its digits are the
+// discarded pages outside the victim, the leveling that may follow the victim, and the victim's own
+// work. Choosing an erase block lowers the first of those, or the second if it's for leveling.
 pub spec fn Device.work_left(self) -> Int {
-  claim result >= 0
+  claim result >= 0 by { discarded_pages_add_up(@frontier, @flash) }
 
   discarded = @flash.spares.size - @frontier.room - @flash.live_pages()
+  leveling = if @leveler is some(leveler) { leveler.erases_left(@flash) } else { 0 }
   if @victim is some(victim) and @flash.headers.get(victim.erase_block) is some(header) {
-    (discarded - (header.written - header.live)) * (1 << 33) + header.live + 1
+    later = if victim.is_leveling { leveling - 1 } else { 1 << 32 }
+    from_digits(discarded - (header.written - header.live), later, header.live + 1)
   } else {
-    discarded * (1 << 33)
+    from_digits(discarded, leveling, 0)
   }
+}
+
+spec fn from_digits(first: Int, second: Int, third: Int) -> Int {
+  (first * (1 << 33) + second) * (1 << 33) + third
 }
 
 // Cleaning has made progress for each notice that it has added.

@@ -257,6 +257,20 @@ pub spec fn Flash.can_recover(self, erase_block: Int) -> Bool {
     and header.erases < @geometry.endurance
 }
 
+// Whether this erase block has one more erase than before, and every other has as many.
+pub spec fn Flash.has_erased(self, before: Flash, erase_block: Int) -> Bool {
+  @headers.size == before.headers.size and every at, header in @headers {
+    header.erases == before.headers[at].erases + Int(at == erase_block)
+  }
+}
+
+// Whether no two erase blocks' erases differ by more than this.
+pub spec fn Flash.is_level(self, gap: Int) -> Bool {
+  every worn in @headers {
+    every fresh in @headers { worn.erases - fresh.erases <= gap }
+  }
+}
+
 // The pages that can never be used again, since they were discarded in a worn-out erase block.
 pub spec fn Flash.lost_pages(self) -> Int {
   @headers.sum(header => if header.erases == @geometry.endurance {

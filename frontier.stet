@@ -23,7 +23,7 @@ pub type Frontier {
 // The flash has to be new.
 pub fn Frontier.new(flash: Flash, order: Order) -> Frontier {
   claim if flash.is_new() { result.tracks(flash) }
-  claim result.room == flash.geometry.pages()
+  claim result.room == flash.geometry.pages() and result.order == order
 
   spec size = flash.geometry.pages_per_erase_block
   prove if flash.is_new() { erased_pages(flash.headers, size) == flash.geometry.pages() }
@@ -46,6 +46,7 @@ pub fn Frontier.write(edit self, edit flash: Flash, use: Use, tag: u64, bytes: [
   proved require @tracks(flash) and @room > 0
   proved require use is not :unused and bytes.size == flash.geometry.page_size
   claim @tracks(flash)
+  claim @keeps_pace(flash, old self, old flash)
   claim never panics
 
   flash.write(@advance(flash), use, tag, bytes)
@@ -55,6 +56,7 @@ pub fn Frontier.write(edit self, edit flash: Flash, use: Use, tag: u64, bytes: [
 pub fn Frontier.move(edit self, edit flash: Flash, page: u32) -> Name {
   proved require @tracks(flash) and @room > 0 and flash.is_in_use(page)
   claim @tracks(flash)
+  claim @keeps_pace(flash, old self, old flash)
   claim never panics
 
   flash.move(page, @advance(flash))
@@ -65,6 +67,14 @@ pub fn Frontier.erase(edit self, edit flash: Flash, erase_block: u32) {
   proved require @tracks(flash) and flash.can_recover(erase_block)
   proved require flash.headers[erase_block].live == 0
   claim @tracks(flash)
+  claim every gap: Int {
+    if @order is :oldest_first
+        and (old flash).is_level(gap)
+        and (old self).fills_least_worn_first(old flash, gap) {
+      @fills_least_worn_first(flash, gap)
+    }
+  }
+
   claim never panics
 
   // The room is never more than the whole flash, so adding to it can't overflow.
@@ -96,6 +106,12 @@ fn Frontier.advance(edit self, flash: Flash) -> u32 {
 
   claim result < flash.headers.size and flash.headers[result].written < size
   claim @matches(with_page_written(flash.headers, result), size)
+  claim every gap: Int {
+    if gap > 0 and (old self).is_paced(flash.headers, size, gap) {
+      @is_paced(with_page_written(flash.headers, result), size, gap)
+    }
+  }
+
   claim never panics
 
   erase_block = @open else {
@@ -134,6 +150,61 @@ spec fn Frontier.matches(self, headers: [Header], size: Int) -> Bool {
         or (@open is some(open) and open == at)
         or any erase_block in @erased { erase_block == at }
     }
+}
+
+// No erase block is written, or is due to be, before one that has `gap` fewer erases is full.
+// That's what lets the cleaner erase the least worn whenever it needs to.
+pub spec fn Frontier.fills_least_worn_first(self, flash: Flash, gap: Int) -> Bool {
+  @is_paced(flash.headers, flash.geometry.pages_per_erase_block, gap)
+}
+
+pub spec fn Frontier.keeps_pace(self, flash: Flash, before: Frontier, flash_before: Flash) -> Bool {
+  every gap: Int {
+    if gap > 0 and before.fills_least_worn_first(flash_before, gap) {
+      @fills_least_worn_first(flash, gap)
+    }
+  }
+}
+
+spec fn Frontier.is_paced(self, headers: [Header], size: Int, gap: Int) -> Bool {
+  (every begun in headers {
+    every unfilled in headers {
+      if begun.written > 0 and unfilled.written < size { begun.erases - unfilled.erases < gap }
+    }
+  })
+    and every later in 0..@erased.size {
+      every earlier in 0..later {
+        if @erased[earlier] < headers.size and @erased[later] < headers.size {
+          headers[@erased[earlier]].erases - headers[@erased[later]].erases < gap
+        }
+      }
+    }
+}
+
+// The erase block that's written next is no exception, even if it hasn't been begun.
+pub proof fn the_next_is_paced(frontier: Frontier, flash: Flash, gap: Int, unfilled: Int) {
+  require frontier.tracks(flash), frontier.fills_least_worn_first(flash, gap), gap > 0
+  require 0 <= unfilled < flash.headers.size
+  claim if frontier.next_erase_block() is some(next) {
+    next < flash.headers.size
+      and (flash.headers[unfilled].written == flash.geometry.pages_per_erase_block
+        or flash.headers[next].erases - flash.headers[unfilled].erases < gap)
+  }
+}
+
+// The pages that are neither erased nor live include those discarded in any one erase block.
+pub proof fn discarded_pages_add_up(frontier: Frontier, flash: Flash) {
+  require frontier.tracks(flash)
+
+  spec discarded = flash.spares.size - frontier.room - flash.live_pages()
+
+  claim discarded >= 0
+  claim every header in flash.headers { header.written - header.live <= discarded }
+
+  size = flash.geometry.pages_per_erase_block
+  sum_bounds(flash.headers, _ => size, size, size)
+  prove flash.headers.sum(header => header.written - header.live)
+    == flash.headers.sum(_ => size) - frontier.room - flash.live_pages()
 }
 
 // If no page can be recovered, the only ones that are wasted are in the open erase block.

@@ -15,7 +15,11 @@ pub type WearGap = Int where it >= 1
 
 // `least_worn` is the first of the erase blocks with the fewest erases. It crosses the flash once
 // each time that number goes up, so following it reads about one header for each erase.
-pub type Leveler { pub readonly gap: WearGap, pub readonly least_worn: u32 = 0 }
+pub type Leveler {
+  pub readonly gap: WearGap,
+  pub readonly least_worn: u32 = 0,
+  most_erases: ProofOnly<u32> = proof_only(0),
+}
 
 // The flash has to be new.
 pub fn Leveler.new(gap: WearGap) -> Leveler { Leveler { gap } }
@@ -38,9 +42,20 @@ fn Leveler.is_ahead(self, flash: Flash, erase_block: u32) -> Bool {
 }
 
 // This has to be called after each erase.
-pub fn Leveler.note_erase(edit self, flash: Flash, erase_block: u32) {
-  if erase_block != @least_worn { return }
+pub fn Leveler.note_erase(edit self, flash: Flash, erase_block: u32, before: ProofOnly<Flash>) {
+  proved require @tracks(before) and @allows(before, erase_block)
+  proved require flash.has_erased(before, erase_block)
+  claim @tracks(flash) and @gap == old @gap
+  claim if erase_block == old @least_worn and (old self).erases_left(before) > 0 {
+    @erases_left(flash) < (old self).erases_left(before)
+  }
+
+  claim never panics
+  claim terminates
+
   erases = flash.headers[erase_block].erases
+  @most_erases = proof_only(max(@most_erases, erases))
+  if erase_block != @least_worn { return }
   if flash.headers[erase_block..].find_where(header => header.erases < erases) is some(distance) {
     @least_worn += u32(distance)
   } else {
@@ -50,3 +65,27 @@ pub fn Leveler.note_erase(edit self, flash: Flash, erase_block: u32) {
 }
 
 fn Leveler.fewest_erases(self, flash: Flash) -> Int { flash.headers[@least_worn].erases }
+
+// The claims about a leveler are written in terms of these definitions, which are never compiled.
+
+pub spec fn Leveler.tracks(self, flash: Flash) -> Bool {
+  flash.headers.get(@least_worn) is some(least)
+    and @most_erases - least.erases <= @gap
+    and every at, header in flash.headers {
+      least.erases + Int(at < @least_worn) <= header.erases <= @most_erases
+    }
+}
+
+// Whether the gap would still be kept after this erase block was erased.
+pub spec fn Leveler.allows(self, flash: Flash, erase_block: Int) -> Bool {
+  flash.headers.get(@least_worn) is some(least)
+    and flash.headers.get(erase_block) is some(header)
+    and header.erases - least.erases < @gap
+}
+
+// The most leveling erases that can come before the next erase of another kind. They stop once
+// `least_worn` has crossed the flash, since no erase block is the whole gap ahead then.
+pub spec fn Leveler.erases_left(self, flash: Flash) -> Int {
+  least = flash.headers.get(@least_worn) else return 0
+  if @most_erases - least.erases < @gap { 0 } else { flash.headers.size - @least_worn }
+}

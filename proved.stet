@@ -117,6 +117,45 @@ pub proof fn only_wear_loses_pages(device: Device) {
   claim if device.lost_pages() > 0 { device.most_erases() == device.geometry().endurance }
 }
 
+// Whatever anyone does, the most worn and least worn erase blocks stay within the device's gap.
+pub fn keeps_its_gap(edit device: Device, calls: [Call]) {
+  claim if (old device).wear_gap() is some(gap) {
+    device.most_erases() - device.fewest_erases() <= gap
+  }
+
+  for call in calls {
+    invariant device.wear_gap() == (old device).wear_gap()
+
+    make_call(edit device, call)
+  }
+}
+
+// Flash isn't called worn out while any erase block has more than the gap left of its endurance.
+pub proof fn wears_out_evenly(device: Device, blocks: Int, erase_block: Int) {
+  claim if device.is_held_up(:worn_out, blocks)
+      and device.wear_gap() is some(gap)
+      and device.erases_of(erase_block) is some(erases) {
+    erases >= device.geometry().endurance - gap
+  }
+}
+
+// A host that cleans and acknowledges always comes to an end, where nothing is worth cleaning.
+pub fn cleaning_finishes(edit device: Device) {
+  claim not device.can_clean()
+  claim never panics except [add_up]
+  claim terminates
+
+  loop {
+    decreases 2 * device.work_left() + device.notices().size
+
+    match device.clean() {
+      :erased => {}
+      :waiting => device.acknowledge(device.notice() else never) catch _ { never }
+      :nothing_to_clean => return
+    }
+  }
+}
+
 // A volume that was closed can always be opened, however much the device has cleaned without it,
 // and every block is as it was. So is every block of a volume that `close` hands back.
 pub fn reopened(volume: Volume, cleanings: Size) -> Volume {

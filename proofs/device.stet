@@ -39,13 +39,30 @@ spec fn roots_match_flash(root_pages: [u32?], flash: Flash) -> Bool {
 }
 
 // There's room to move every live page of the victim, or of any erase block that may be chosen.
-spec fn can_finish_cleaning(chosen: Victim?, room: Int, flash: Flash) -> Bool {
+spec fn can_finish_cleaning(chosen: Victim?, room: Int, flash: Flash, leveler: Leveler?) -> Bool {
   size = flash.geometry.pages_per_erase_block
-  victim = chosen else return room >= size - 1
-  flash.can_recover(victim.erase_block)
+  victim = chosen else return room >= size - Int(leveler is none)
+  may_be_cleaned(victim, flash, leveler)
     and room >= flash.headers[victim.erase_block].live
     and 0 <= victim.next_page - victim.erase_block * size < size
     and flash.is_unused_before(victim.erase_block, victim.next_page)
+}
+
+// The victim can be erased, within any gap. Either it's worth cleaning, or it's the least worn and
+// is being leveled while another is.
+spec fn may_be_cleaned(victim: Victim, flash: Flash, leveler: Leveler?) -> Bool {
+  flash.headers.get(victim.erase_block) is some(header)
+    and header.written == flash.geometry.pages_per_erase_block
+    and header.erases < flash.geometry.endurance
+    and (if leveler is some(wear) { wear.allows(flash, victim.erase_block) })
+    and if victim.is_leveling {
+      leveler is some(wear)
+        and wear.least_worn == victim.erase_block
+        and wear.erases_left(flash) > 0
+        and any erase_block in 0..flash.headers.size { flash.can_recover(erase_block) }
+    } else {
+      flash.can_recover(victim.erase_block)
+    }
 }
 
 proof fn oldest_only_forwards_its_own(notices: [Notice], name: Name) {
