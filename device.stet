@@ -582,11 +582,7 @@ pub fn Device.fewest_erases(self) -> Int {
   claim every header in @flash.headers { header.erases >= result }
 
   var fewest = Int(@flash.headers[0].erases)
-  for header in @flash.headers {
-    invariant any fresh in @flash.headers { fresh.erases == fewest }
-
-    fewest = min(fewest, Int(header.erases))
-  }
+  for header in @flash.headers { fewest = min(fewest, Int(header.erases)) }
 
   fewest
 }

@@ -102,6 +102,7 @@ pub fn Flash.write(edit self, erase_block: u32, use: Use, tag: u64, bytes: [u8])
   require not @is_full(erase_block), use is not :unused
   claim @has_written(old self, result, use, tag) and @bytes_at(result.page) == bytes
   claim @is_same_except(old self, result.page, result.page)
+  claim @erase_block_of(result.page) == erase_block
   claim @headers == with_page_written(old @headers, erase_block)
   claim @named_pages() == (old self).named_pages() + Int(use is :named)
   claim @live_pages() == (old self).live_pages() + 1

@@ -201,6 +201,7 @@ pub proof fn discarded_pages_add_up(frontier: Frontier, flash: Flash) {
   claim discarded >= 0
   claim every header in flash.headers { header.written - header.live <= discarded }
 
+  // `discarded` is the sum of what each erase block has discarded, and none of those is negative.
   size = flash.geometry.pages_per_erase_block
   sum_bounds(flash.headers, _ => size, size, size)
   prove flash.headers.sum(header => header.written - header.live)
