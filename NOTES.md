@@ -28,9 +28,10 @@ None.
 - Without a wear gap, the erase block that was erased last is written first. So a host that cleans sooner than it has to wears a few erase blocks, while others stay unused. With a gap, erase blocks are written in the order in which they were erased, and new ones come first, from number 0 up.
 - A wear gap is a whole number from 1 up. It leaves the capacity as it is, and takes one page of room.
 - With a gap, the cleaner may take a full erase block that has no freed page, so a `clean` may gain no room. Its moves are ordinary ones. They and its erase count as leveling, even if the host frees one of its pages while the cleaner waits.
+- With a gap, cold data moves before it has to: the cleaner takes the least worn erase block whenever its pages would go into one that's the whole gap ahead. A gap above the endurance never moves cold data.
 - There's nothing to clean exactly when no erase block is worth cleaning, whether or not the gap allows that erase yet. So an idle device doesn't wear itself.
 - The gap is never a reason to refuse a write, a request for room or a close.
-- A full forwarding table only holds up a move that needs a notice. Cleaning can still move a root, or erase an erase block that has no blocks left.
+- A full forwarding table only holds up a move that needs a notice. Cleaning can still move a root, or erase an erase block that has no blocks left. But it finishes the erase block that it has taken first, even one that it took for leveling.
 - The same calls always give the same names and moves.
 - A volume needs pages of at least 16 bytes, and a device with no blocks and an empty root 0. It sets aside capacity for its saved map, which takes about 8 bytes a block, but wear can use that up.
 - A volume on worn flash needn't be able to close. It takes writes for as long as it can, and holds back no erased pages for its map, since that would distort the amplification that researchers measure.

@@ -89,18 +89,59 @@ fn main() {
 
 | Call | What it does |
 |-|-|
-| `Device.new(geometry, forwarding_limit, samples)` | Makes a device. By default 1024 moves can wait, and the cleaner takes the emptiest of 32 random erase blocks. |
+| `Device.new(geometry, forwarding_limit, samples, wear_gap)` | Makes a device. By default 1024 moves can wait, the cleaner takes the emptiest of 32 random erase blocks, and wear isn't leveled. |
 | `write(tag, bytes)` | Stores a page and returns its name, cleaning first if it has to. It fails with `:wrong_size`, `:full`, `:waiting` or `:worn_out`. |
 | `read(name)`, `tag(name)`, `locate(name)` | Return the block's data, its tag or its newest name, or none for a stale name. |
 | `free(name)` | Gives up a block, by any name that still works. |
 | `pending()`, `notice(position)`, `acknowledge(notice)` | Count, read and acknowledge notices. Read any of them, but acknowledge the oldest first. |
 | `write_root(root, bytes)`, `read_root(root)`, `clear_root(root)` | Use the fixed addresses 0 to 3, which never need repair. |
 | `clean()`, `make_room(n)`, `room()` | Clean one erase block, clean until n writes need no cleaning, or say how many need none now. |
-| `capacity`, `used`, `counts`, `most_erases()` | Report space, work and wear. `Geometry`'s `endurance` limits the erases of each erase block. |
+| `capacity`, `used`, `counts` | Report space and work. |
+| `wear_gap()`, `most_erases()`, `fewest_erases()`, `erases_of(erase_block)` | Report wear. The first is none without a gap, and the last is none outside the flash. `Geometry`'s `endurance` limits the erases of each erase block. |
 
 `name.bits()` and `Name.from_bits(n)` let you keep names inside blocks. If your host has to write its repaired pointers before it acknowledges, keep `room()` above one erase block plus those writes, since cleaning uses up room before it gives any back.
 
 demo/main.stet follows one block through a move. To build it, run `stet build demo/main.stet -o tmp/demo`.
+
+## Leveling the wear
+Give a device a `wear_gap`, from 1 up, and the erase counts of two erase blocks never differ by more than that. This experiment wears out a volume of which nine tenths never changes.
+
+```stet
+import random
+import lab/nameless { Device, Geometry, Volume, WearGap }
+
+fn wear_out(wear_gap: WearGap?) {
+  geometry = Geometry { erase_blocks: 256, pages_per_erase_block: 64, page_size: 128, endurance: 300 }
+  var volume = Volume.new(Device.new(geometry, wear_gap: wear_gap), 13_107), rng = random.new(1)
+  page = List.filled(128, u8(0))
+  for block in 0..volume.size() { volume.write(block, page) }
+  loop { volume.write(rng.below(1310), page) catch :worn_out { break } }
+
+  device = volume.device
+  Console.print("{device.counts.writes} writes, {device.counts.leveling_moves} leveling moves")
+  Console.print("  each erase block has {device.fewest_erases()} to {device.most_erases()} erases")
+}
+
+fn main() {
+  wear_out(none)
+  wear_out(16)
+}
+```
+
+These are the writes that succeed on that flash, in millions. The program above is the third load.
+
+| The later writes go to | No gap | Gap 1 | 2 | 4 | 16 | 64 |
+|-|-|-|-|-|-|-|
+| any block, evenly | 1.85 | 1.81 | 1.85 | 1.86 | 1.85 | 1.85 |
+| the first tenth, nine times in ten | 1.39 | 1.39 | 1.43 | 1.43 | 1.42 | 1.40 |
+| the first tenth only | 1.32 | 1.34 | 3.03 | 3.87 | 4.37 | 4.13 |
+| block 0 only | 1.02 | 1.00 | 2.96 | 3.95 | 4.54 | 4.30 |
+
+A gap of 1 buys nothing, since all the cold data has to move for each erase that the others get. A wide gap leaves more erases unused at the end, and one above the endurance never moves cold data.
+
+- **What the cleaner takes.** It passes over an erase block that's the whole gap ahead. It takes the least worn one, with or without a freed page, when it finds nothing else to clean but those, or when the pages would move into one that's the whole gap ahead. So cold data rests in the most worn erase blocks while the others catch up. When no erase block is worth cleaning, nothing is leveled.
+- **What it costs.** `counts.leveling_moves` and `counts.leveling_erases` are those of erase blocks that had no freed page when the cleaner took them. `moves` and `erases` include them. They're ordinary moves, which send notices and wait for a full table. The capacity is the same, `room()` is one page less, and a `clean` may gain no room.
+- **How much one write can set off.** A write that has room moves nothing. One that has none can, at worst, clean every erase block once, and so move all of your data, waiting each time that the table fills. A gap of 1 comes close: in the runs above, one write erased 204 of the 256 erase blocks. With the other gaps, no write erased more than 2, and without a gap, 1.
 
 ## Speed
 bench/main.stet overwrites a volume at random, with 256 pages in an erase block. Amplification is the pages that the flash writes for each one that the host does. The times are the simulator's own on one core, and include cleaning and repair. A read returns the data without copying it. The whole flash is held in memory, at 16 bytes more than its size for each page.
@@ -112,10 +153,12 @@ bench/main.stet overwrites a volume at random, with 256 pages in an erase block.
 | 16 million | 128 | 80% | 2.68 | 310 ns | 90 ns |
 | 1 million | 4096 | 80% | 2.68 | 960 ns | 65 ns |
 
+The benchmark also runs each load with a wear gap of 16. That changes the amplification by 0.01 at most, and the times by less than their noise.
+
 Reading by an old name takes a step for each of that block's moves that hasn't been acknowledged, so with a very large `forwarding_limit`, repair sooner than you have to. When few erase blocks are worth cleaning, or none is, one `clean` may read every erase block's header.
 
 ## What's proved
-These hold for every geometry and endurance, and for any sequence of calls. proved.stet, device.stet and volume.stet have the claims.
+These hold for every geometry and endurance, with any wear gap or none, and for any sequence of calls. proved.stet, device.stet and volume.stet have the claims.
 
 **Names and notices**
 - A name reads as what was written under it, through any number of moves, until its block is freed or the notice with that old name is acknowledged.
@@ -129,7 +172,9 @@ These hold for every geometry and endurance, and for any sequence of calls. prov
 - Below the capacity, such a write succeeds if `room()` isn't 0. Otherwise it can fail only with `:waiting` or `:worn_out`, and a host that acknowledges a notice each time can't be kept waiting forever.
 - While `room()` isn't 0, a write to a block or a root takes one page of it, and moves and erases nothing. `make_room` changes nothing if the room is already there. One `clean` takes less than an erase block of room.
 - `:worn_out` comes only when no erase block is worth cleaning, and worn-out ones hold so many freed pages that what's left of the capacity is too small. One is worth cleaning if it's full, has a freed page and can be erased again. None is erased more often than its endurance.
-- `counts` has the number of writes that succeeded, roots included, the number of other pages that the flash has written, and the number of erases.
+- With a wear gap, the most worn and least worn erase blocks are within it after every call, even one that waits or fails. When a call fails with `:worn_out`, every erase block is within the gap of its endurance.
+- One `clean` erases one erase block at most. There's nothing to clean just when no erase block is worth cleaning, and then no count changes. A host that cleans and acknowledges always gets there.
+- `counts` has the number of writes that succeeded, roots included, the number of other pages that the flash has written, and the number of erases. The leveling moves and erases are no more than those totals, and are 0 without a gap.
 - Once a device is made, no call that changes it allocates memory.
 
 **Volumes**
@@ -147,10 +192,11 @@ These hold for every geometry and endurance, and for any sequence of calls. prov
 
 ## What's only tested
 - That the device's memory is under 50 KB, and the same for any size of flash.
-- That the cleaner takes the emptiest of its samples. The proofs only say that each erase block it takes is worth cleaning, so amplification and speed are only measured.
+- That the cleaner takes the emptiest of its samples. The proofs only say that each erase block it takes is worth cleaning or, with a gap, the least worn. So amplification, lifetime and speed are only measured.
+- That a device with a gap writes its erase blocks in the order of their erases, which moves and erases it counts as leveling, and that one write erases no erase block twice.
 - Which reason `Volume.open` or `Volume.new` gives when it refuses a device.
 - That those two and `close` don't copy the flash.
 
-The device is also tested against a plain model, and the volume against a plain array, both on flash that lasts and on flash that wears out. One script works a volume on a million pages, and another wears out 256 MiB of flash and reads every block after `close` fails.
+The device is also tested against a plain model, and the volume against a plain array, with and without a gap, both on flash that lasts and on flash that wears out. One script works a volume on a million pages, and another wears out 256 MiB of flash and reads every block after `close` fails. Two more check the lifetimes with a gap of 16, and level a million erase blocks.
 
-Power cuts, bit errors, timing and wear leveling aren't simulated.
+Power cuts, bit errors and timing aren't simulated.
