@@ -43,8 +43,9 @@ pub fn Frontier.next_erase_block(self) -> u32? { @open else @first_erased }
 
 // Writes the next page.
 pub fn Frontier.write(edit self, edit flash: Flash, use: Use, tag: u64, bytes: [u8]) -> Name {
+  require bytes.size == flash.geometry.page_size
   proved require @tracks(flash) and @room > 0
-  proved require use is not :unused and bytes.size == flash.geometry.page_size
+  proved require use is not :unused
   claim @tracks(flash)
   claim @keeps_pace(flash, old self, old flash)
   claim never panics
