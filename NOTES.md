@@ -1,7 +1,7 @@
 # Notes
 
 ## Open questions about the spec
-None.
+- What should happen when I name an erase block that's worth cleaning, but is already the whole wear gap ahead of the least worn? The ticket "Clean the erase block that I name" says that one worth cleaning is erased, and doesn't mention the gap. Erasing it would break rule 10, and leveling first would break rule 11. So it's refused, with a fourth reason, `:ahead_in_wear`, which comes after the ticket's three.
 
 ## Rules that must always hold
 1. A block reads back as I wrote it until I free it, wherever cleaning has put it.
@@ -13,7 +13,9 @@ None.
 7. The supplied host gives me the last thing that I wrote to each block, and I never have to handle a move.
 8. A close that fails never costs me a block that I could read before it.
 9. When making or opening a volume is refused, I get my device back just as I gave it.
-10. The most worn and least worn erase blocks never differ by more than my wear gap, if I gave one. Rules 1 to 9 hold with a gap too.
+10. The most worn and least worn erase blocks never differ by more than my wear gap, if I gave one. The other rules hold with a gap too.
+11. When I name an erase block to clean, my request erases no other.
+12. After such a request is refused, later calls give the same names and moves as if I had never asked.
 
 ## Other rules that a user would notice
 - A device's capacity is its pages, less two erase blocks and a page for each root. A geometry that leaves none is refused. Flash has fewer than 2^32 pages, since a name has 32 bits for the page.
@@ -24,11 +26,16 @@ None.
 - A write that fails with `:waiting` or `:worn_out` may have cleaned, and so may have added notices.
 - A worn-out erase block is never cleaned again, but its blocks can still be read.
 - The flash has worn out when a write has no room and no erase block is worth cleaning. With a wear gap, every erase block is then within the gap of its endurance. Without one, those full of data that never changes may still have most of their life.
+- A request to clean a named erase block is refused for the first of these that applies: the number is outside the flash; the cleaner has taken another and hasn't finished it; it isn't worth cleaning; it's the whole wear gap ahead.
+- Naming the erase block that the cleaner has already taken always goes on with it. If it was taken for leveling, it needs no freed page, and still counts as leveling.
+- Naming an erase block never starts leveling, even when its pages will go into one that's the whole gap ahead. So a host can't have one with no freed page cleaned, and has to leave that to `clean` or a write.
+- A request that waits has taken its erase block, even if it has moved nothing yet. A volume's request waits too, as its `clean` does, until a `repair` or a write that needs the room.
+- An erase block's written and live pages are those on the flash now. A block that has moved counts only where it went, even while its old name works.
 - If none of the cleaner's samples is worth cleaning, it takes the next erase block that is, going on from the last one that it found that way. That needn't be the emptiest. With a wear gap, it passes over those that the gap doesn't let it erase yet.
 - Without a wear gap, the erase block that was erased last is written first. So a host that cleans sooner than it has to wears a few erase blocks, while others stay unused. With a gap, erase blocks are written in the order in which they were erased, and new ones come first, from number 0 up.
 - A wear gap is a whole number from 1 up. It leaves the capacity as it is, and takes one page of room.
 - With a gap, the cleaner may take a full erase block that has no freed page, so a `clean` may gain no room. Its moves are ordinary ones. They and its erase count as leveling, even if the host frees one of its pages while the cleaner waits.
-- With a gap, cold data moves before it has to: the cleaner takes the least worn erase block whenever its pages would go into one that's the whole gap ahead. A gap above the endurance never moves cold data.
+- With a gap, cold data moves before it has to: when the cleaner chooses, it takes the least worn erase block whenever its pages would go into one that's the whole gap ahead. A gap above the endurance never moves cold data.
 - There's nothing to clean exactly when no erase block is worth cleaning, whether or not the gap allows that erase yet. So an idle device doesn't wear itself.
 - The gap is never a reason to refuse a write, a request for room or a close.
 - A full forwarding table only holds up a move that needs a notice. Cleaning can still move a root, or erase an erase block that has no blocks left. But it finishes the erase block that it has taken first, even one that it took for leveling.
