@@ -67,6 +67,10 @@ pub data Counts {
   leveling_erases: Int = 0,
 }
 
+// How many of an erase block's pages have been written since its last erase, and how many of those
+// hold a block or a root.
+pub data Usage { written: Int, live: Int }
+
 // The erase block that's being cleaned, and the first of its pages that may still be live. It's
 // leveling if it had no freed page when it was taken.
 type Victim { erase_block: u32, next_page: u32, is_leveling: Bool }
@@ -593,6 +597,15 @@ pub fn Device.erases_of(self, erase_block: Int) -> Int? {
   claim (result is not none) == (0 <= erase_block < @geometry().erase_blocks)
 
   Int((try @flash.headers.get(erase_block)).erases)
+}
+
+// How one erase block's pages are being used, or none if the flash has none of that number.
+pub fn Device.usage_of(self, erase_block: Int) -> Usage? {
+  claim never panics
+  claim (result is not none) == (0 <= erase_block < @geometry().erase_blocks)
+
+  header = try @flash.headers.get(erase_block)
+  Usage { written: header.written, live: header.live }
 }
 
 // The claims above are written in terms of these definitions, which are never compiled.

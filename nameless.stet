@@ -24,6 +24,7 @@ pub type Name = name.Name
 pub type Notice = forwarding.Notice
 pub type Cleaning = device.Cleaning
 pub type Counts = device.Counts
+pub type Usage = device.Usage
 pub type TooSmall = device.TooSmall
 pub type WriteError = device.WriteError
 pub type NotOldest = device.NotOldest
