@@ -13,7 +13,7 @@ import ./frontier {
 }
 import ./leveler { Leveler, WearGap }
 import ./name { Name }
-import ./victim { Chooser }
+import ./victim { Chooser, is_worth_cleaning }
 
 // One erase block's worth of pages is kept for the cleaner to move blocks into. Another may be
 // tied up in the open erase block, whose freed pages can't be recovered until it's full.
@@ -53,8 +53,23 @@ pub NotOldest is Shown {
   fn text(self) -> Text { "only the oldest waiting notice can be acknowledged" }
 }
 
-// How a call of `clean` ended.
+// How a request to clean ended. Only `clean` can find nothing to clean.
 pub type Cleaning = erased | waiting | nothing_to_clean
+
+// Why a named erase block wasn't cleaned. If several reasons apply, the first is given.
+// `:unfinished` has the erase block that the cleaner has to finish before it takes another.
+pub type CleanError = outside_flash | unfinished(Int) | not_worth_cleaning | ahead_in_wear
+
+pub CleanError is Shown {
+  fn text(self) -> Text {
+    match self {
+      :outside_flash => "the flash has no erase block of that number"
+      :unfinished(taken) => "the cleaner hasn't finished erase block {taken}"
+      :not_worth_cleaning => "the erase block isn't full, has no freed page or is worn out"
+      :ahead_in_wear => "another erase would take the erase block past the wear gap"
+    }
+  }
+}
 
 // The pages that the host has written, the pages that cleaning has moved, and the erases. The
 // leveling moves and erases are those of erase blocks that had no freed page when the cleaner took
@@ -74,6 +89,14 @@ pub data Usage { written: Int, live: Int }
 // The erase block that's being cleaned, and the first of its pages that may still be live. It's
 // leveling if it had no freed page when it was taken.
 type Victim { erase_block: u32, next_page: u32, is_leveling: Bool }
+
+fn Victim.new(flash: Flash, erase_block: u32) -> Victim {
+  Victim {
+    erase_block,
+    next_page: flash.first_page(erase_block),
+    is_leveling: flash.headers[erase_block].live == flash.geometry.pages_per_erase_block,
+  }
+}
 
 // Every field but `flash` is the device's memory, and only `forwarding` holds a list.
 pub type Device {
@@ -454,6 +477,16 @@ pub fn Device.clean(edit self) -> Cleaning {
   claim @room() > old @room() - @geometry().pages_per_erase_block
 
   victim = (@victim else @choose_victim()) else return :nothing_to_clean
+  @clean_victim(victim)
+}
+
+// Does what `clean` does, to the erase block that the host has picked. It never starts leveling, so
+// it refuses one that's the whole wear gap ahead, until the least worn have caught up.
+pub fn Device.clean_erase_block(edit self, erase_block: Int) -> Cleaning fails CleanError {
+  @clean_victim(@named_victim(erase_block))
+}
+
+fn Device.clean_victim(edit self, victim: Victim) -> Cleaning {
   proof erase_blocks_are_apart(@flash.geometry, victim.erase_block)
   @victim = victim  // This lets `evacuate` use the room that's kept for the cleaner.
   spec start = self
@@ -516,11 +549,24 @@ fn Device.choose_victim(edit self) -> Victim? {
     erase_block = leveler.least_worn
   }
 
-  Victim {
-    erase_block,
-    next_page: @flash.first_page(erase_block),
-    is_leveling: @flash.headers[erase_block].live == @flash.geometry.pages_per_erase_block,
+  Victim.new(@flash, erase_block)
+}
+
+// This only reads the device, so a refusal changes nothing.
+fn Device.named_victim(self, number: Int) -> Victim fails CleanError {
+  if not (0 <= number < @flash.geometry.erase_blocks) { fail :outside_flash }
+  erase_block = u32(number)
+  if @victim is some(taken) {
+    if taken.erase_block != erase_block { fail :unfinished(taken.erase_block) }
+    return taken
   }
+
+  if not is_worth_cleaning(@flash, erase_block, @flash.geometry.endurance) {
+    fail :not_worth_cleaning
+  }
+
+  if @leveler is some(leveler) and leveler.is_ahead(@flash, erase_block) { fail :ahead_in_wear }
+  Victim.new(@flash, erase_block)
 }
 
 // Moves a page if it's live. Returns false if that has to wait for room in the forwarding table.

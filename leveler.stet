@@ -37,7 +37,7 @@ pub fn Leveler.is_due(self, flash: Flash, chosen: u32, destination: u32?) -> Boo
 }
 
 // Whether an erase block is the whole gap ahead of the least worn one.
-fn Leveler.is_ahead(self, flash: Flash, erase_block: u32) -> Bool {
+pub fn Leveler.is_ahead(self, flash: Flash, erase_block: u32) -> Bool {
   Int(flash.headers[erase_block].erases) - @fewest_erases(flash) >= @gap
 }
 

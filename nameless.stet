@@ -27,6 +27,7 @@ pub type Counts = device.Counts
 pub type Usage = device.Usage
 pub type TooSmall = device.TooSmall
 pub type WriteError = device.WriteError
+pub type CleanError = device.CleanError
 pub type NotOldest = device.NotOldest
 
 // The host layer.

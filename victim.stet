@@ -68,7 +68,7 @@ fn search(flash: Flash, start: Int, erase_limit: Endurance) -> u32? {
 }
 
 // Whether erasing it would gain at least one page, and not take it past the limit.
-fn is_worth_cleaning(flash: Flash, erase_block: u32, erase_limit: Endurance) -> Bool {
+pub fn is_worth_cleaning(flash: Flash, erase_block: u32, erase_limit: Endurance) -> Bool {
   flash.is_full(erase_block)
     and flash.headers[erase_block].live < flash.geometry.pages_per_erase_block
     and flash.headers[erase_block].erases < erase_limit

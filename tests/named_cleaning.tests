@@ -1,6 +1,6 @@
 // A host that picks the erase blocks to clean, as a user of the package sees it.
 
-import nameless { Device, Geometry, Name }
+import nameless { CleanError, Counts, Device, Geometry, Name }
 
 const small = Geometry { erase_blocks: 8, pages_per_erase_block: 4, page_size: 16 }
 
@@ -37,4 +37,110 @@ test "a root's page is live until the root is replaced or cleared" {
   expect written_and_live(device, 0) == (2, 1)
   device.clear_root(1)
   expect written_and_live(device, 0) == (2, 0)
+}
+
+fn notices_of(device: Device) -> List<Text> {
+  List.filled_by(device.pending(), at => {
+    notice = device.notice(at) else panic("pending counts the notices")
+    "{notice.tag}: {notice.old_name} to {notice.new_name}"
+  })
+}
+
+fn next_name(edit device: Device) -> Text { "{device.write(99, page_of(99))}" }
+
+test "the named erase block is cleaned, though another is emptier" {
+  var device = Device.new(small)
+  names = start(edit device)
+  expect device.clean_erase_block(1) == :erased
+  expect written_and_live(device, 1) == (0, 0) and written_and_live(device, 0) == (4, 1)
+  expect notices_of(device) == ["4: 4@1 to 12@1", "6: 6@1 to 13@1", "7: 7@1 to 14@1"]
+  for at in [4, 6, 7] { expect device.read(names[at]) == page_of(at)[..] }
+  expect device.counts == Counts { writes: 12, moves: 3, erases: 1 } and device.room() == 18
+  expect next_name(edit device) == "15@1"
+  expect next_name(edit device) == "4@2"
+}
+
+test "one that's outside the flash, all live, still being written or erased is refused" {
+  var device = Device.new(small)
+  _ = start(edit device)
+  expect device.free(device.write(12, page_of(12)))
+  for outside in [8, -1, 1 << 32, Int.min_value(), Int.max_value()] {
+    expect device.clean_erase_block(outside) fails :outside_flash
+  }
+
+  for useless in [2, 3, 7] {
+    expect device.clean_erase_block(useless) fails :not_worth_cleaning
+  }
+
+  expect device.counts == Counts { writes: 13 } and next_name(edit device) == "13@1"
+}
+
+test "one that's worn out isn't worth cleaning" {
+  var device = Device.new(Geometry { ..small, endurance: 0 })
+  _ = start(edit device)
+  expect device.free(device.write(12, page_of(12)))
+  expect device.clean_erase_block(0) fails :not_worth_cleaning
+  expect device.counts == Counts { writes: 13 } and next_name(edit device) == "13@1"
+}
+
+test "a full table makes it wait, and either request goes on from where it stopped" {
+  var device = Device.new(small, forwarding_limit: 2)
+  _ = start(edit device)
+  expect device.clean_erase_block(1) == :waiting
+  expect device.pending() == 2 and written_and_live(device, 1) == (4, 1)
+
+  counts = device.counts
+  for other in [0, 2] { expect device.clean_erase_block(other) fails :unfinished(1) }
+  expect device.clean_erase_block(8) fails :outside_flash
+  expect device.clean_erase_block(1) == :waiting and device.counts == counts
+
+  device.acknowledge(try device.notice())
+  cleaning = if each(true, false) { device.clean_erase_block(1) } else { device.clean() }
+  expect cleaning == :erased and notices_of(device) == ["6: 6@1 to 13@1", "7: 7@1 to 14@1"]
+  expect device.erases_of(1) == 1 and written_and_live(device, 0) == (4, 1)
+}
+
+expect "{CleanError.unfinished(1)}" == "the cleaner hasn't finished erase block 1"
+
+test "a write that has no room finishes the named erase block" {
+  var device = Device.new(small, forwarding_limit: 2)
+  _ = start(edit device)
+  expect device.clean_erase_block(1) == :waiting
+  while device.room() > 0 { device.write_root(0, page_of(0)) }
+  expect device.write(12, page_of(12)) fails :waiting
+
+  device.acknowledge(try device.notice())
+  expect device.write(12, page_of(12)) succeeds
+  expect device.erases_of(1) == 1 and device.counts.erases == 1
+}
+
+test "an erase block is taken even if it waits before its first move, whoever chose it" {
+  var device = Device.new(small, forwarding_limit: 3)
+  _ = start(edit device)
+  expect device.clean_erase_block(1) == :erased
+  cleaning = if each(true, false) { device.clean_erase_block(0) } else { device.clean() }
+  expect cleaning == :waiting and written_and_live(device, 0) == (4, 1)
+  expect device.clean_erase_block(2) fails :unfinished(0)
+
+  device.acknowledge(try device.notice())
+  expect device.clean_erase_block(0) == :erased and device.erases_of(0) == 1
+}
+
+test "a root in the named erase block moves with no notice" {
+  var device = Device.new(small)
+  device.write_root(1, page_of(7))
+  expect device.free(write_blocks(edit device, 3)[0]) and written_and_live(device, 0) == (4, 3)
+  expect device.clean_erase_block(0) == :erased and device.counts.moves == 3
+  expect notices_of(device) == ["1: 2@1 to 5@1", "2: 3@1 to 6@1"]
+  expect device.read_root(1) == page_of(7)[..]
+}
+
+test "with no room left, the fullest one that's worth cleaning can still be named" {
+  var device = Device.new(small)
+  names = write_blocks(edit device, 20)
+  for name in names[..9] { expect device.free(name) }
+  _ = write_blocks(edit device, 9)
+  expect device.room() == 0 and device.clean_erase_block(2) == :erased and device.room() == 1
+  expect notices_of(device) == ["9: 9@1 to 29@1", "10: 10@1 to 30@1", "11: 11@1 to 31@1"]
+  expect device.erases_of(0) == 0 and device.erases_of(1) == 0 and device.erases_of(2) == 1
 }

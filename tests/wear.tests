@@ -1,6 +1,6 @@
 // Where the wear goes, as a user of the package sees it.
 
-import nameless { Device, Geometry, Name, Volume, WearGap }
+import nameless { Device, Endurance, Geometry, Name, Volume, WearGap }
 
 const small = Geometry { erase_blocks: 8, pages_per_erase_block: 4, page_size: 16 }
 
@@ -136,6 +136,49 @@ test "an erase still counts as leveling if one of its blocks is freed while it w
 
   expect device.free(names[1]) and device.free(names[2]) and device.clean() == :erased
   expect device.counts.leveling_erases == 1 and device.counts.leveling_moves == 2
+}
+
+// Erase block 0 has cold data and no erases. The others have one each, and erase block 1 is full
+// of freed pages.
+fn device_at_its_gap(endurance: Endurance = 9) -> Device {
+  var device = Device.new(Geometry { ..small, endurance }, forwarding_limit: 1, wear_gap: 1)
+  _ = write_cold_data(edit device)
+  for erase_block in 1..8 {
+    write_and_free_four(edit device)
+    expect device.clean_erase_block(erase_block) == :erased
+  }
+
+  write_and_free_four(edit device)
+  expect wear_of(device) == [0, 1, 1, 1, 1, 1, 1, 1]
+  device
+}
+
+test "a named erase block that's the whole gap ahead is refused, until the least worn catches up" {
+  var device = device_at_its_gap()
+  counts = device.counts
+  expect device.clean_erase_block(1) fails :ahead_in_wear
+  expect device.counts == counts
+
+  while device.clean() is :waiting { device.acknowledge(try device.notice()) }
+  expect device.clean_erase_block(1) == :erased
+  expect wear_of(device) == [1, 2, 1, 1, 1, 1, 1, 1]
+}
+
+test "the gap is the last of the reasons to refuse" {
+  var device = device_at_its_gap(), worn = device_at_its_gap(endurance: 1)
+  expect worn.clean_erase_block(1) fails :not_worth_cleaning
+  expect device.clean_erase_block(2) fails :not_worth_cleaning
+  expect device.clean() == :waiting
+  expect device.clean_erase_block(1) fails :unfinished(0)
+}
+
+test "naming an erase block can't start leveling, but goes on with it" {
+  var device = device_at_its_gap()
+  expect device.clean_erase_block(0) fails :not_worth_cleaning
+  expect device.clean() == :waiting
+  while device.clean_erase_block(0) is :waiting { device.acknowledge(try device.notice()) }
+  expect device.erases_of(0) == 1
+  expect device.counts.leveling_erases == 1 and device.counts.leveling_moves == 4
 }
 
 // Each of its nine blocks has been written once.
