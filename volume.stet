@@ -9,7 +9,7 @@
 part proofs/volume
 
 import ./counter { add_up }
-import ./device { Cleaning, Device, Root, WriteError }
+import ./device { CleanError, Cleaning, Device, Root, WriteError }
 import ./flash { Count }
 import ./name { Name }
 
@@ -194,6 +194,16 @@ pub fn Volume.clean(edit self) -> Cleaning {
   claim terminates
 
   @device.clean()
+}
+
+// Has the device clean the erase block of this number. Like `clean`, it may return `:waiting`.
+pub fn Volume.clean_erase_block(edit self, erase_block: Int) -> Cleaning fails CleanError {
+  claim @keeps_contents(old self)
+  claim if fails { identical(self, old self) }
+  claim never panics except [add_up]
+  claim terminates
+
+  @device.clean_erase_block(erase_block)
 }
 
 // Saves the map on the device, and gives the device back. If the flash is too worn for that, it

@@ -377,7 +377,7 @@ fn compare_with_array(geometry: Geometry, limit: Small, wear_gap: Small?, seed: 
   var model = List<u64?>.filled(size, none), refused = 0
   for step in 0..500 {
     block = rng.below(size)
-    match rng.below(30) {
+    match rng.below(32) {
       0 => {
         volume.trim(block)
         model[block] = none
@@ -385,6 +385,7 @@ fn compare_with_array(geometry: Geometry, limit: Small, wear_gap: Small?, seed: 
       1 => volume.repair()
       2 | 3 => _ = volume.clean()
       4 => volume = volume.reopened(rng.below(4))
+      5 | 6 => _ = volume.clean_erase_block(rng.below(geometry.erase_blocks)) catch _ {}
       else => {
         {
           volume.write(block, page_of(u64(step)))

@@ -1,6 +1,6 @@
 // A host that picks the erase blocks to clean, as a user of the package sees it.
 
-import nameless { CleanError, Counts, Device, Geometry, Name }
+import nameless { CleanError, Counts, Device, Geometry, Name, Volume }
 
 const small = Geometry { erase_blocks: 8, pages_per_erase_block: 4, page_size: 16 }
 
@@ -143,4 +143,37 @@ test "with no room left, the fullest one that's worth cleaning can still be name
   expect device.room() == 0 and device.clean_erase_block(2) == :erased and device.room() == 1
   expect notices_of(device) == ["9: 9@1 to 29@1", "10: 10@1 to 30@1", "11: 11@1 to 31@1"]
   expect device.erases_of(0) == 0 and device.erases_of(1) == 0 and device.erases_of(2) == 1
+}
+
+// Its first two erase blocks have 1 and 3 live pages.
+fn trimmed_volume(take device: Device) -> Volume {
+  var volume = Volume.new(device, 9)
+  for block in 0..9 { volume.write(block, page_of(block)) }
+  for block in [0, 1, 2, 5] { volume.trim(block) }
+  volume
+}
+
+fn expect_kept_blocks(volume: Volume) {
+  for block in [3, 4, 6, 7, 8] { expect volume.read(block) == page_of(block)[..] }
+}
+
+test "a volume cleans the named erase block, and keeps its blocks" {
+  var volume = trimmed_volume(Device.new(small))
+  expect volume.clean_erase_block(1) == :erased and volume.device.counts.moves == 3
+  expect volume.device.erases_of(0) == 0 and volume.device.erases_of(1) == 1
+  expect_kept_blocks(volume)
+  expect_kept_blocks(Volume.open(volume.close()))
+}
+
+test "a volume's request waits for a repair, and a refusal doesn't make one" {
+  var volume = trimmed_volume(Device.new(small, forwarding_limit: 2))
+  expect volume.clean_erase_block(1) == :waiting
+  expect volume.clean_erase_block(0) fails :unfinished(1)
+  expect volume.device.pending() == 2
+  expect_kept_blocks(volume)
+
+  // Closing repairs too, and leaves the erase block unfinished if there's room for the map.
+  if each(true, false) { volume.repair() } else { volume = Volume.open(volume.close()) }
+  expect volume.clean_erase_block(1) == :erased and volume.device.counts.moves == 3
+  expect_kept_blocks(volume)
 }
