@@ -240,9 +240,15 @@ fn WearModel.check_order(edit self, device: Device) {
   }
 }
 
-fn WearModel.clean(edit self, edit device: Device) -> Cleaning {
+// Cleans the named erase block, or has the device choose if there's none or it's refused.
+fn Device.clean_preferring(edit self, named: Int?) -> Cleaning {
+  erase_block = named else return @clean()
+  @clean_erase_block(erase_block) catch _ { @clean() }
+}
+
+fn WearModel.clean(edit self, edit device: Device, named: Int?) -> Cleaning {
   before = copy device
-  cleaning = device.clean()
+  cleaning = device.clean_preferring(named)
   @check_order(device)
   expect (cleaning is :nothing_to_clean) == (before.garbage(is_worn_out: false) == 0)
   expect device.counts.erases == before.counts.erases + Int(cleaning is :erased)
@@ -278,6 +284,7 @@ test "a device with a gap keeps its rules, with cold data and until it wears out
   limit: Few,
   samples: Few,
   gap: Few,
+  picks_its_own: Bool,
   seed: u32,
 ) {
   geometry = Geometry { ..small, erase_blocks: 10, pages_per_erase_block: pages, endurance: 12 }
@@ -298,7 +305,8 @@ test "a device with a gap keeps its rules, with cold data and until it wears out
     }
 
     if device.room() == 0 or (cleans_early and rng.below(3) == 0) {
-      if model.clean(edit device) is :nothing_to_clean and device.room() == 0 { break }
+      named: Int? = if picks_its_own { rng.below(geometry.erase_blocks) } else { none }
+      if model.clean(edit device, named) is :nothing_to_clean and device.room() == 0 { break }
     } else if rng.below(8) == 0 {
       device.write_root(rng.below(root_count), "rr")
     } else {
@@ -314,6 +322,124 @@ test "a device with a gap keeps its rules, with cold data and until it wears out
   }
 
   expect device.fewest_erases() >= geometry.endurance - gap
+  expect names.all(name => device.read(name) == "ab".bytes)
+}
+
+// An erase block's usage, counted from its pages. Each is written once between two erases.
+fn Device.counted_usage(self, erase_block: Int) -> Usage? {
+  erases = try @erases_of(erase_block)
+  size = @geometry().pages_per_erase_block
+  spares = @flash.spares[erase_block * size..(erase_block + 1) * size]
+  Usage {
+    written: spares.count(spare => spare.cycle > erases),
+    live: spares.count(spare => spare.use is not :unused),
+  }
+}
+
+// A plain model of the reasons to refuse a named erase block, in their order.
+fn Device.expected_refusal(self, named: Int, taken: Int?) -> CleanError? {
+  usage = @counted_usage(named) else return :outside_flash
+  if taken is some(other) {
+    return if other == named { none } else { :unfinished(other) }
+  }
+
+  erases = try @erases_of(named)
+  is_full = usage.written == @geometry().pages_per_erase_block
+  if not is_full or usage.live == usage.written or erases == @geometry().endurance {
+    return :not_worth_cleaning
+  }
+
+  if erases + 1 - @fewest_erases() > try @wear_gap() { :ahead_in_wear } else { none }
+}
+
+fn Device.refusal_of(edit self, named: Int) -> CleanError? {
+  _ = @clean_erase_block(named) catch reason { return reason }
+  none
+}
+
+// Finds which erase block a waiting cleaner has taken, by letting a copy of it finish.
+fn Device.erased_next(self) -> Int {
+  var trial = copy self
+  while trial.clean() is :waiting { trial.acknowledge(trial.oldest()) }
+  for at in 0..@geometry().erase_blocks {
+    if trial.erases_of(at) != @erases_of(at) { return at }
+  }
+
+  panic("a cleaner that waited has an erase block to finish")
+}
+
+fn Device.expect_only_cleaned(self, before: Device, named: Int, cleaning: Cleaning) {
+  for at in 0..@geometry().erase_blocks {
+    erases = Int(before.flash.headers[at].erases) + Int(at == named and cleaning is :erased)
+    expect @erases_of(at) == erases and @usage_of(at) == @counted_usage(at)
+  }
+
+  moves = @counts.moves - before.counts.moves
+  expect @usage_of(named)?.live == before.usage_of(named).map(usage => usage.live - moves)
+  expect cleaning != :nothing_to_clean and (cleaning is :erased) == (@usage_of(named)?.written == 0)
+}
+
+test "a named erase block is cleaned or refused by the rules, and a refusal leaves no trace" (
+  pages: Few,
+  lives: Few,
+  limit: Few,
+  samples: Few,
+  wear_gap: Few?,
+  seed: u32,
+) {
+  geometry = Geometry {
+    ..small,
+    erase_blocks: 10,
+    pages_per_erase_block: pages,
+    endurance: 2 * lives,
+  }
+
+  var device = Device.new(geometry, limit, samples, wear_gap), rng = random.new(seed)
+  var names = List.filled_by(1 + rng.below(device.capacity), at => device.write(u64(at), "ab"))
+  var twin = copy device  // This gets every call but those that are refused.
+  var taken: Int? = none
+  for _ in 0..600 {
+    before = copy device
+    var is_waiting = false
+    match rng.below(10) {
+      0..=3 => {
+        named = rng.below(geometry.erase_blocks + 2) - 1
+        if device.expected_refusal(named, taken) is some(reason) {
+          expect device.refusal_of(named) == reason
+        } else {
+          cleaning = device.clean_erase_block(named)
+          expect twin.clean_erase_block(named) == cleaning
+          device.expect_only_cleaned(before, named, cleaning)
+          is_waiting = cleaning is :waiting
+        }
+      }
+      4 => {
+        cleaning = device.clean()
+        expect twin.clean() == cleaning
+        is_waiting = cleaning is :waiting
+      }
+      5 => if device.notice() is some(notice) {
+        if names[Int(notice.tag)] == notice.old_name { names[Int(notice.tag)] = notice.new_name }
+        device.acknowledge(notice)
+        twin.acknowledge(notice)
+      }
+      else => if device.room() > 0 {
+        at = rng.below(1 + rng.below(names.size))
+        expect device.free(names[at]) and twin.free(names[at])
+        names[at] = device.write(u64(at), "ab")
+        expect twin.write(u64(at), "ab") == names[at]
+      }
+    }
+
+    if device.counts.erases > before.counts.erases { taken = none }
+    if is_waiting {
+      expect device.pending() == limit
+      taken = device.erased_next()
+    }
+
+    expect twin.counts == device.counts and twin.flash.spares == device.flash.spares
+  }
+
   expect names.all(name => device.read(name) == "ab".bytes)
 }
 

@@ -34,6 +34,7 @@ type Step =
   | write_root(Root, u16)
   | clear_root(Root)
   | clean
+  | clean_erase_block(u8)
   | make_room(u8)
   | acknowledge
   | acknowledge_all
@@ -52,6 +53,12 @@ fn Model.take_step(edit self, edit device: Device, step: Step) {
       _ = @roots.swap_remove(root)
     }
     :clean => if device.clean() == :waiting { expect device.pending() == @limit }
+    :clean_erase_block(pick) => {
+      erase_block = Int(pick) % device.geometry().erase_blocks
+      if device.clean_erase_block(erase_block) == :waiting { expect device.pending() == @limit }
+    } catch _ {
+      expect device.pending() == @notices.size
+    }
     :make_room(pick) => @make_room(edit device, Int(pick) % (device.capacity + 2))
     :acknowledge => @acknowledge(edit device)
     :acknowledge_all => while not @notices.is_empty() { @acknowledge(edit device) }
@@ -181,7 +188,7 @@ test "the device agrees with the model" (shape: Shape, steps: List<Step>) {
 
 // Generated lists are too short to reuse a page many times, so the tests below make longer ones.
 fn random_step(edit rng: random.Rng) -> Step {
-  match rng.below(23) {
+  match rng.below(25) {
     0..=7 => :write
     8..=14 => :free(u8(rng.below(12)))
     15 => :clean
@@ -189,6 +196,7 @@ fn random_step(edit rng: random.Rng) -> Step {
     17 | 18 => :acknowledge
     19 | 20 => :write_root(rng.below(4), u16(rng.below(1000)))
     21 => :clear_root(rng.below(4))
+    22 | 23 => :clean_erase_block(u8(rng.below(256)))
     else => :acknowledge_all
   }
 }
