@@ -483,17 +483,63 @@ pub fn Device.clean(edit self) -> Cleaning {
 // Does what `clean` does, to the erase block that the host has picked. It never starts leveling, so
 // it refuses one that's the whole wear gap ahead, until the least worn have caught up.
 pub fn Device.clean_erase_block(edit self, erase_block: Int) -> Cleaning fails CleanError {
+  claim never allocates
+  claim never panics except [add_up]
+  claim terminates
+  claim if (old self).refusal(erase_block) is some(reason) {
+    fails error and error == reason and identical(self, old self)
+  } else {
+    succeeds and result is not :nothing_to_clean
+  }
+
+  claim @has_erased(old self, if succeeds and result is :erased { erase_block } else { none })
+  claim if succeeds and result is :erased {
+    @usage_of(erase_block) == Usage { written: 0, live: 0 } and @victim is none
+  }
+
+  claim if succeeds and result is :waiting {
+    @notices().size == @forwarding_limit()
+      and @victim is some(taken)
+      and taken.erase_block == erase_block
+  }
+
+  claim @keeps_blocks(old self) and @keeps_notices(old self) and @keeps_roots(old self)
+  claim @has_worked(old self)
+
   @clean_victim(@named_victim(erase_block))
 }
 
 fn Device.clean_victim(edit self, victim: Victim) -> Cleaning {
+  proved require @victim == victim
+    or (@victim is none
+      and may_be_cleaned(victim, @flash, @leveler)
+      and victim.next_page == @flash.first_page(victim.erase_block))
+  claim never panics except [add_up]
+  claim terminates
+  claim @keeps_blocks(old self) and @keeps_notices(old self) and @keeps_roots(old self)
+  claim match result {
+    :erased => @victim is none
+      and @flash.headers[victim.erase_block].written == 0
+      and @work_left() < (old self).work_left()
+    :waiting => @victim?.erase_block == victim.erase_block
+      and @notices().size == @forwarding_limit()
+      and @room() <= old @room()
+    :nothing_to_clean => false
+  }
+
+  claim @has_erased(old self, if result is :erased { Int(victim.erase_block) } else { none })
+  claim @counts.erases == old @counts.erases + Int(result is :erased)
+  claim @has_worked(old self)
+  claim @room() > old @room() - @geometry().pages_per_erase_block
+
   proof erase_blocks_are_apart(@flash.geometry, victim.erase_block)
   @victim = victim  // This lets `evacuate` use the room that's kept for the cleaner.
   spec start = self
   end = @flash.first_page(victim.erase_block + 1)
   for page in victim.next_page..end {
     invariant @victim == victim and @flash.is_unused_before(victim.erase_block, page)
-    invariant @has_worked(start)
+    invariant @has_worked(start) and @has_erased(old self, none)
+    invariant @keeps_blocks(old self) and @keeps_notices(old self) and @keeps_roots(old self)
     invariant @frontier.room - @flash.headers[victim.erase_block].live
       == start.frontier.room - start.flash.headers[victim.erase_block].live
 
@@ -513,7 +559,8 @@ fn Device.erase_victim(edit self, victim: Victim) {
   claim @keeps_blocks(old self) and @keeps_notices(old self) and @keeps_roots(old self)
   claim @work_left() < (old self).work_left()
   claim @frontier.room == old @frontier.room + @geometry().pages_per_erase_block
-  claim @counts.erases == old @counts.erases + 1
+  claim @counts.erases == old @counts.erases + 1 and @has_erased(old self, Int(victim.erase_block))
+  claim @victim is none and @flash.headers[victim.erase_block].written == 0
   claim never panics except [add_up]
 
   spec before = @flash
@@ -585,7 +632,7 @@ fn Device.evacuate(edit self, page: u32, is_leveling: Bool) -> Bool {
     }
   }
 
-  claim @has_worked(old self)
+  claim @has_worked(old self) and @has_erased(old self, none)
   claim never panics except [add_up]
   claim @keeps_blocks(old self) and @keeps_notices(old self) and @keeps_roots(old self)
   claim result or @notices().size == @forwarding_limit()
@@ -649,6 +696,13 @@ pub fn Device.erases_of(self, erase_block: Int) -> Int? {
 pub fn Device.usage_of(self, erase_block: Int) -> Usage? {
   claim never panics
   claim (result is not none) == (0 <= erase_block < @geometry().erase_blocks)
+  claim if result is some(usage) {
+    usage.live == @flash.spares_in(erase_block).count(spare => spare.use is not :unused)
+      and 0 <= usage.written <= @geometry().pages_per_erase_block
+      and every at, spare in @flash.spares_in(erase_block) {
+        (at < usage.written) == (spare.cycle > @flash.headers[erase_block].erases)
+      }
+  }
 
   header = try @flash.headers.get(erase_block)
   Usage { written: header.written, live: header.live }
@@ -689,6 +743,21 @@ pub spec fn Device.has_given(self, name: Name) -> Bool { @flash.has_given(name) 
 // Whether any erase block is worth cleaning.
 pub spec fn Device.can_clean(self) -> Bool {
   any erase_block in 0..@flash.headers.size { @flash.can_recover(erase_block) }
+}
+
+// The first reason to refuse a request to clean this erase block, if there is one.
+pub spec fn Device.refusal(self, erase_block: Int) -> CleanError? {
+  header = @flash.headers.get(erase_block) else return :outside_flash
+  if @victim is some(taken) {
+    if taken.erase_block == erase_block { none } else { :unfinished(taken.erase_block) }
+  } else if not @flash.can_recover(erase_block) {
+    :not_worth_cleaning
+  } else if @wear_gap() is some(gap)
+      and any other in @flash.headers { header.erases + 1 - other.erases > gap } {
+    :ahead_in_wear
+  } else {
+    none
+  }
 }
 
 pub spec fn Device.lost_pages(self) -> Int { @flash.lost_pages() }
@@ -732,6 +801,11 @@ pub spec fn Device.has_not_cleaned(self, before: Device) -> Bool {
   @notices() == before.notices()
     and @counts.moves == before.counts.moves
     and @counts.erases == before.counts.erases
+}
+
+// Whether just this erase block has been erased since `before`, once, or else none has.
+pub spec fn Device.has_erased(self, before: Device, erase_block: Int?) -> Bool {
+  @flash.has_erased(before.flash, erase_block)
 }
 
 // No name can be given out a second time.

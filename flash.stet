@@ -250,6 +250,10 @@ pub spec fn Flash.is_unused_before(self, erase_block: Int, end: Int) -> Bool {
 
 pub spec fn Flash.erase_block_of(self, page: Int) -> Int { page / @geometry.pages_per_erase_block }
 
+pub spec fn Flash.spares_in(self, erase_block: Int) -> [Spare] {
+  spares_of(@geometry, @spares, erase_block)
+}
+
 // Whether an erase block is full, has a page that's no longer in use, and can be erased again.
 pub spec fn Flash.can_recover(self, erase_block: Int) -> Bool {
   @headers.get(erase_block) is some(header)
@@ -258,8 +262,8 @@ pub spec fn Flash.can_recover(self, erase_block: Int) -> Bool {
     and header.erases < @geometry.endurance
 }
 
-// Whether this erase block has one more erase than before, and every other has as many.
-pub spec fn Flash.has_erased(self, before: Flash, erase_block: Int) -> Bool {
+// Whether this erase block, if any, has one more erase than before, and every other has as many.
+pub spec fn Flash.has_erased(self, before: Flash, erase_block: Int?) -> Bool {
   @headers.size == before.headers.size and every at, header in @headers {
     header.erases == before.headers[at].erases + Int(at == erase_block)
   }

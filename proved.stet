@@ -16,6 +16,7 @@ pub type Call =
   | acknowledge(Notice)
   | make_room(Size)
   | clean
+  | clean_erase_block(Int)
 
 // The host carries on after a call that fails.
 fn make_call(edit device: Device, call: Call) {
@@ -27,6 +28,7 @@ fn make_call(edit device: Device, call: Call) {
     :acknowledge(notice) => device.acknowledge(notice) catch _ {}
     :make_room(blocks) => device.make_room(blocks) catch _ {}
     :clean => _ = device.clean()
+    :clean_erase_block(named) => _ = device.clean_erase_block(named) catch _ {}
   }
 }
 
@@ -156,19 +158,43 @@ pub fn cleaning_finishes(edit device: Device) {
   }
 }
 
+// Once a request has been accepted, a host that acknowledges and asks again is never refused, and
+// gets that erase block erased once, and no other.
+pub fn named_cleaning_finishes(edit device: Device, erase_block: Int) {
+  proved require device.refusal(erase_block) is none
+  claim device.has_erased(old device, erase_block)
+  claim never panics except [add_up]
+  claim terminates
+
+  loop {
+    invariant device.refusal(erase_block) is none and device.has_erased(old device, none)
+    decreases 2 * device.work_left() + device.notices().size
+
+    cleaning = device.clean_erase_block(erase_block) catch _ { never }
+    if cleaning is :erased { return }
+    device.acknowledge(device.notice() else never) catch _ { never }
+  }
+}
+
 // A volume that was closed can always be opened, however much the device has cleaned without it,
-// and every block is as it was. So is every block of a volume that `close` hands back.
-pub fn reopened(volume: Volume, cleanings: Size) -> Volume {
+// and every block is as it was. So is every block of a volume that `close` hands back. Each
+// of `cleanings` names an erase block, or leaves the choice to the device.
+pub fn reopened(volume: Volume, cleanings: [Int?]) -> Volume {
   claim result.keeps_contents(volume)
   claim never panics except [add_up]
   claim terminates
 
   var device = (copy volume).close() catch refused { return refused.volume }
-  for _ in 0..cleanings {
+  for named in cleanings {
     invariant volume.is_saved_on(device)
 
     spec before = device
-    _ = device.clean()
+    if named is some(erase_block) {
+      _ = device.clean_erase_block(erase_block) catch _ {}
+    } else {
+      _ = device.clean()
+    }
+
     proof a_closed_volume_is_kept(volume, before, device)
   }
 
@@ -176,7 +202,13 @@ pub fn reopened(volume: Volume, cleanings: Size) -> Volume {
 }
 
 // Every call that can change a volume. A block number outside the volume is skipped.
-pub type VolumeCall = write(Size, List<u8>) | trim(Size) | repair | clean | reopen(Size)
+pub type VolumeCall =
+  | write(Size, List<u8>)
+  | trim(Size)
+  | repair
+  | clean
+  | clean_erase_block(Int)
+  | reopen(List<Int?>)
 
 // Returns the last thing that was written to a block, and claims that it's what the block reads as.
 pub fn gives_the_last_write(edit volume: Volume, block: Size, calls: [VolumeCall]) -> List<u8>? {
@@ -200,6 +232,7 @@ pub fn gives_the_last_write(edit volume: Volume, block: Size, calls: [VolumeCall
       }
       :repair => volume.repair()
       :clean => _ = volume.clean()
+      :clean_erase_block(named) => _ = volume.clean_erase_block(named) catch _ {}
       :reopen(cleanings) => volume = reopened(volume, cleanings)
     }
   }

@@ -199,7 +199,12 @@ pub fn Volume.clean(edit self) -> Cleaning {
 // Has the device clean the erase block of this number. Like `clean`, it may return `:waiting`.
 pub fn Volume.clean_erase_block(edit self, erase_block: Int) -> Cleaning fails CleanError {
   claim @keeps_contents(old self)
-  claim if fails { identical(self, old self) }
+  claim if (old @device).refusal(erase_block) is some(reason) {
+    fails error and error == reason and identical(self, old self)
+  } else {
+    succeeds
+  }
+
   claim never panics except [add_up]
   claim terminates
 
