@@ -78,8 +78,9 @@ pub fn Frontier.erase(edit self, edit flash: Flash, erase_block: u32) {
 
   claim never panics
 
-  // The room is never more than the whole flash, so adding to it can't overflow.
   spec size = flash.geometry.pages_per_erase_block
+
+  // The room is never more than the whole flash, so adding to it can't overflow.
   prove @room < 1 << 32 by {
     sum_bounds(flash.headers, header => size - header.written, 0, size)
   }
@@ -202,9 +203,10 @@ pub proof fn discarded_pages_add_up(frontier: Frontier, flash: Flash) {
   claim discarded >= 0
   claim every header in flash.headers { header.written - header.live <= discarded }
 
-  // `discarded` is the sum of what each erase block has discarded, and none of those is negative.
   size = flash.geometry.pages_per_erase_block
   sum_bounds(flash.headers, _ => size, size, size)
+
+  // `discarded` is the sum of what each erase block has discarded, and none of those is negative.
   prove flash.headers.sum(header => header.written - header.live)
     == flash.headers.sum(_ => size) - frontier.room - flash.live_pages()
 }
@@ -223,9 +225,9 @@ pub proof fn every_page_is_accounted_for(frontier: Frontier, flash: Flash) {
 
   // Nothing is wasted outside the open erase block.
   sum_differs_at(headers, frontier.open else 0, header => wasted(header, endurance), _ => 0)
-  prove headers.sum(header => wasted(header, endurance)) < size
-
   sum_bounds(headers, _ => size, size, size)
+
+  // The wasted pages are those that aren't erased, live or lost.
   prove headers.sum(header => wasted(header, endurance))
     == headers.sum(_ => size) - frontier.room - flash.live_pages() - flash.lost_pages()
 }

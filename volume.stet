@@ -451,7 +451,6 @@ fn free_map(edit device: Device, pages: [Name]) {
   claim terminates
 
   for at, page in pages {
-    invariant device.used == old device.used - at
     invariant every later in at..pages.size {
       device.block(pages[later]) == (old device).block(pages[later])
     }
