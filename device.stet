@@ -509,7 +509,8 @@ pub fn Device.clean_erase_block(edit self, erase_block: Int) -> Cleaning fails C
   @clean_victim(@named_victim(erase_block))
 }
 
-fn Device.clean_victim(edit self, victim: Victim) -> Cleaning {
+// Takes the victim, or goes on with it. It's inline so that sharing it costs a write nothing.
+inline fn Device.clean_victim(edit self, victim: Victim) -> Cleaning {
   proved require @victim == victim
     or (@victim is none
       and may_be_cleaned(victim, @flash, @leveler)
