@@ -28,6 +28,7 @@ fn main() {
 | `Volume.new(device, size)` | Makes a volume of numbered blocks, up to `Volume.max_size(device)` of them. |
 | `write(block, bytes)`, `read(block)`, `trim(block)` | Work as on a disk. A block is exactly one page. |
 | `repair()`, `clean()` | Handle the waiting notices, or clean one erase block, sooner than `write` would. |
+| `clean_erase_block(erase_block)` | Cleans the erase block that you pick, as described below. |
 | `close()`, `Volume.open(device)` | Save the map on the device under root 0, and find it again. |
 
 ### Getting a volume or a device back
@@ -96,12 +97,65 @@ fn main() {
 | `pending()`, `notice(position)`, `acknowledge(notice)` | Count, read and acknowledge notices. Read any of them, but acknowledge the oldest first. |
 | `write_root(root, bytes)`, `read_root(root)`, `clear_root(root)` | Use the fixed addresses 0 to 3, which never need repair. |
 | `clean()`, `make_room(n)`, `room()` | Clean one erase block, clean until n writes need no cleaning, or say how many need none now. |
+| `clean_erase_block(erase_block)`, `usage_of(erase_block)` | Clean the erase block that you pick, or say how many of its pages are written and live. |
 | `capacity`, `used`, `counts` | Report space and work. |
 | `wear_gap()`, `most_erases()`, `fewest_erases()`, `erases_of(erase_block)` | Report wear. The first is none without a gap, and the last is none outside the flash. `Geometry`'s `endurance` limits the erases of each erase block. |
 
 `name.bits()` and `Name.from_bits(n)` let you keep names inside blocks. If your host has to write its repaired pointers before it acknowledges, keep `room()` above one erase block plus those writes, since cleaning uses up room before it gives any back.
 
 demo/main.stet follows one block through a move. To build it, run `stet build demo/main.stet -o tmp/demo`.
+
+## Picking what to clean
+To try a cleaning policy of your own, call `clean_erase_block` on a device or a volume. A device's `usage_of` gives the pages that an erase block has had `written` since its last erase, and how many of those are `live`, roots included, or none outside the flash. This host takes the erase blocks in turn, which is roughly by age.
+
+```stet
+import random
+import lab/nameless { Device, Geometry, Volume }
+
+// Goes round the flash from `hand`, and cleans the first erase block that's at most 3/4 live.
+fn clean_in_turn(edit volume: Volume, edit hand: Int) {
+  count = volume.device.geometry().erase_blocks
+  for _ in 0..count {
+    hand = (hand + 1) % count
+    usage = volume.device.usage_of(hand) else panic("the hand stays on the flash")
+    if 4 * usage.live > 3 * usage.written { continue }
+
+    var cleaning = volume.clean_erase_block(hand) catch _ { continue }
+    while cleaning is :waiting {
+      volume.repair()
+      cleaning = volume.clean_erase_block(hand)
+    }
+
+    return
+  }
+}
+
+fn moves(picks_its_own: Bool) -> Int {
+  device = Device.new(Geometry { erase_blocks: 64, pages_per_erase_block: 32, page_size: 512 })
+  var volume = Volume.new(device, 1600), rng = random.new(1), hand = -1
+  page = List.filled(512, u8(0))
+  for _ in 0..20_000 {
+    if picks_its_own and volume.device.room() == 0 { clean_in_turn(edit volume, edit hand) }
+    volume.write(rng.below(1600), page)
+  }
+
+  volume.device.counts.moves
+}
+
+fn main() {
+  Console.print("each in turn: {moves(true)} moves")
+  Console.print("the device's choice: {moves(false)} moves")
+}
+```
+
+This is ordinary cleaning, and returns `:erased` or `:waiting`. After a wait, naming that erase block again goes on from where it stopped, and so does any other cleaning. A write that has no room still cleans for itself. A request that's refused changes nothing, and fails with the first `CleanError` that applies.
+
+| Reason | When |
+|-|-|
+| `:outside_flash` | The flash has no erase block of that number. |
+| `:unfinished(other)` | The cleaner has taken another erase block, and hasn't finished it. Naming that one always goes on with it, whoever chose it. |
+| `:not_worth_cleaning` | It isn't full, has no freed page or is worn out. |
+| `:ahead_in_wear` | The device has a wear gap, and one more erase would pass it. Name another, or call `clean()`, which levels when it has to. |
 
 ## Leveling the wear
 Give a device a `wear_gap`, from 1 up, and the erase counts of two erase blocks never differ by more than that. This experiment wears out a volume of which nine tenths never changes.
@@ -140,6 +194,7 @@ These are the writes that succeed on that flash, in millions. The program above 
 A gap of 1 buys nothing, since all the cold data has to move for each erase that the others get. A wide gap leaves more erases unused at the end, and one above the endurance never moves cold data.
 
 - **What the cleaner takes.** It passes over an erase block that's the whole gap ahead. It takes the least worn one, with or without a freed page, when it finds nothing else to clean but those, or when the pages would move into one that's the whole gap ahead. So cold data rests in the most worn erase blocks while the others catch up. When no erase block is worth cleaning, nothing is leveled.
+- **If your host picks.** Naming an erase block never starts leveling. The gap still holds, but the lifetime depends on your policy: with `clean_in_turn` above and a gap of 16, the third load gets 1.30 million writes, and not 4.37.
 - **What it costs.** `counts.leveling_moves` and `counts.leveling_erases` are those of erase blocks that had no freed page when the cleaner took them. `moves` and `erases` include them. They're ordinary moves, which send notices and wait for a full table. The capacity is the same, `room()` is one page less, and a `clean` may gain no room.
 - **How much one write can set off.** A write that has room moves nothing. One that has none can, at worst, clean every erase block once, and so move all of your data, waiting each time that the table fills. A gap of 1 comes close: in the runs above, one write erased 204 of the 256 erase blocks. With the other gaps, no write erased more than 2, and without a gap, 1.
 
@@ -177,6 +232,11 @@ These hold for every geometry and endurance, with any wear gap or none, and for 
 - `counts` has the number of writes that succeeded, roots included, the number of other pages that the flash has written, and the number of erases. The leveling moves and erases are no more than those totals, and are 0 without a gap.
 - Once a device is made, no call that changes it allocates memory.
 
+**Naming an erase block**
+- A device or a volume refuses a request just when one of the four reasons above applies, and gives the first. It's then identical to what it was, so later calls can't tell.
+- Otherwise it either erases that erase block, or has taken it and waits for a full queue. It erases no other. A host that acknowledges a notice each time and asks the device again gets it erased.
+- `usage_of` gives the number of pages written since the last erase, and the number that hold a block or a root.
+
 **Volumes**
 - A block reads as the last thing that was written to it, or as none if it's new or trimmed. Nothing else changes it, including repair, cleaning and a write that fails.
 - A write of the right size, or a `close`, fails only with `:worn_out`, and only as above.
@@ -197,6 +257,6 @@ These hold for every geometry and endurance, with any wear gap or none, and for 
 - Which reason `Volume.open` or `Volume.new` gives when it refuses a device.
 - That those two and `close` don't copy the flash.
 
-The device is also tested against a plain model, and the volume against a plain array, with and without a gap, both on flash that lasts and on flash that wears out. One script works a volume on a million pages, and another wears out 256 MiB of flash and reads every block after `close` fails. Two more check the lifetimes with a gap of 16, and level a million erase blocks.
+The device is also tested against a plain model, and the volume against a plain array, with and without a gap, both on flash that lasts and on flash that wears out. One script works a volume on a million pages, and another wears out 256 MiB of flash and reads every block after `close` fails. Three more check the lifetimes with a gap of 16, level a million erase blocks, and clean a million by name.
 
 Power cuts, bit errors and timing aren't simulated.

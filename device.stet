@@ -497,12 +497,7 @@ pub fn Device.clean_erase_block(edit self, erase_block: Int) -> Cleaning fails C
     @usage_of(erase_block) == Usage { written: 0, live: 0 } and @victim is none
   }
 
-  claim if succeeds and result is :waiting {
-    @notices().size == @forwarding_limit()
-      and @victim is some(taken)
-      and taken.erase_block == erase_block
-  }
-
+  claim if succeeds and result is :waiting { @is_waiting_with(erase_block) }
   claim @keeps_blocks(old self) and @keeps_notices(old self) and @keeps_roots(old self)
   claim @has_worked(old self)
 
@@ -522,9 +517,7 @@ inline fn Device.clean_victim(edit self, victim: Victim) -> Cleaning {
     :erased => @victim is none
       and @flash.headers[victim.erase_block].written == 0
       and @work_left() < (old self).work_left()
-    :waiting => @victim?.erase_block == victim.erase_block
-      and @notices().size == @forwarding_limit()
-      and @room() <= old @room()
+    :waiting => @is_waiting_with(victim.erase_block) and @room() <= old @room()
     :nothing_to_clean => false
   }
 
@@ -759,6 +752,13 @@ pub spec fn Device.refusal(self, erase_block: Int) -> CleanError? {
   } else {
     none
   }
+}
+
+// Whether the cleaner has taken this erase block, and the forwarding table is full.
+pub spec fn Device.is_waiting_with(self, erase_block: Int) -> Bool {
+  @victim is some(taken)
+    and taken.erase_block == erase_block
+    and @notices().size == @forwarding_limit()
 }
 
 pub spec fn Device.lost_pages(self) -> Int { @flash.lost_pages() }

@@ -203,8 +203,11 @@ pub fn Volume.clean_erase_block(edit self, erase_block: Int) -> Cleaning fails C
     fails error and error == reason and identical(self, old self)
   } else {
     succeeds
+      and result is not :nothing_to_clean
+      and @device.has_erased(old @device, if result is :erased { erase_block } else { none })
   }
 
+  claim if succeeds and result is :waiting { @device.is_waiting_with(erase_block) }
   claim never panics except [add_up]
   claim terminates
 
