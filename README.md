@@ -224,7 +224,8 @@ These hold for every geometry and endurance, with any wear gap or none, and for 
 
 **Room and wear**
 - `used` is the number of blocks that are stored, and a write of the right size fails with `:full` just when that's the capacity.
-- Below the capacity, such a write succeeds if `room()` isn't 0. Otherwise it can fail only with `:waiting` or `:worn_out`, and a host that acknowledges a notice each time can't be kept waiting forever.
+- Below the capacity, such a write succeeds if `room()` isn't 0. Otherwise it can fail only with `:waiting` or `:worn_out`.
+- A host that acknowledges a notice each time that a write waits can't be kept waiting forever. That leaves out a host that has to write before it acknowledges. The margin of room suggested above for such a host isn't proved, and with a wear gap it can run out.
 - While `room()` isn't 0, a write to a block or a root takes one page of it, and moves and erases nothing. `make_room` changes nothing if the room is already there. One `clean` takes less than an erase block of room.
 - `:worn_out` comes only when no erase block is worth cleaning, and worn-out ones hold so many freed pages that what's left of the capacity is too small. One is worth cleaning if it's full, has a freed page and can be erased again. None is erased more often than its endurance.
 - With a wear gap, the most worn and least worn erase blocks are within it after every call, even one that waits or fails. When a call fails with `:worn_out`, every erase block is within the gap of its endurance.
@@ -233,8 +234,9 @@ These hold for every geometry and endurance, with any wear gap or none, and for 
 - Once a device is made, no call that changes it allocates memory.
 
 **Naming an erase block**
-- A device or a volume refuses a request just when one of the four reasons above applies, and gives the first. It's then identical to what it was, so later calls can't tell.
-- Otherwise it either erases that erase block, or has taken it and waits for a full queue. It erases no other. A host that acknowledges a notice each time and asks the device again gets it erased.
+- A device or a volume refuses a request just when one of the four reasons above applies, and gives the first. A refusal changes nothing, so later calls go as if you had never asked.
+- Any other request erases the erase block that you named, or takes it and waits because the queue is full. No other erase block is erased.
+- If you acknowledge a notice after each wait and ask the device again, that erase block gets erased. That `repair()` does the same for a volume is only tested.
 - `usage_of` gives the number of pages written since the last erase, and the number that hold a block or a root.
 
 **Volumes**
@@ -242,7 +244,7 @@ These hold for every geometry and endurance, with any wear gap or none, and for 
 - A write of the right size, or a `close`, fails only with `:worn_out`, and only as above.
 - A `close` that fails hands back a volume with the same size and blocks. Its device has the same roots, `used` and number of writes, so no part of the map was written.
 - When `Volume.new` or `Volume.open` refuses, the device that comes back is identical to the one that was given.
-- A volume that was closed can be opened, however much the device has cleaned in between, and has the same size and blocks.
+- A volume that was closed can be opened, with the same size and blocks, if the device has done nothing but clean in between. Don't acknowledge that cleaning's notices, even if it waits, or `Volume.open` may refuse the volume as `:damaged`.
 - `Volume.open` succeeds only if root 0 leads to a whole map, each name in it leads to a block with the right tag, and the device has no other blocks. The volume then has just those blocks. There's no checksum, so someone who rewrites the root or the map to match can still change a volume.
 - A volume leaves roots 1 to 3 alone.
 
