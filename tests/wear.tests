@@ -181,6 +181,21 @@ test "naming an erase block can't start leveling, but goes on with it" {
   expect device.counts.leveling_erases == 1 and device.counts.leveling_moves == 4
 }
 
+test "cold data is leveled into a worn erase block, though another is partly written" {
+  var device = Device.new(small, wear_gap: 2)
+  for tag in 0..4 { _ = device.write(u64(tag), page_of(0)) }
+  for _ in 0..12 {
+    write_and_free_four(edit device)
+    expect device.clean() == :erased
+  }
+
+  expect wear_of(device) == [0, 2, 2, 2, 2, 2, 1, 1]
+  names = List.filled_by(7, _ => device.write(9, page_of(9)))
+  expect device.free(names[0]) and device.clean() == :erased
+  expect wear_of(device) == [1, 2, 2, 2, 2, 2, 1, 1]
+  for name in names[1..] { expect device.locate(name) == name }
+}
+
 // Each of its nine blocks has been written once.
 fn full_volume(geometry: Geometry, wear_gap: WearGap?) -> Volume {
   var volume = Volume.new(Device.new(geometry, wear_gap: wear_gap), 9)
