@@ -240,6 +240,19 @@ fn WearModel.check_order(edit self, device: Device) {
   }
 }
 
+// Checks the erase block that the cleaner would take now against README.md's rule for leveling.
+fn WearModel.check_choice(self, device: Device, gap: Int) {
+  if @taken is not none or device.garbage(is_worn_out: false) == 0 { return }
+  headers = device.flash.headers
+  fewest = device.fewest_erases()
+  least_worn = headers.find_min_by(header => header.erases) else panic("flash isn't empty")
+
+  // Moves go into an erase block that's partly written, or into the next one to be begun.
+  begun = @erased.count(at => headers[at].written > 0)
+  could_rest = @erased.first_items(begun + 1).any(at => headers[at].erases == fewest + gap)
+  if could_rest and not @erased.has(least_worn) { expect device.erased_next() == least_worn }
+}
+
 // Cleans the named erase block, or has the device choose if there's none or it's refused.
 fn Device.clean_preferring(edit self, named: Int?) -> Cleaning {
   erase_block = named else return @clean()
@@ -295,6 +308,7 @@ test "a device with a gap keeps its rules, with cold data and until it wears out
   cleans_early = rng.below(2) == 0
   loop {
     model.check_order(device)
+    model.check_choice(device, gap)
     expect device.most_erases() - device.fewest_erases() <= gap
 
     // One write erases no erase block twice.
