@@ -1,0 +1,76 @@
+// Runs hosts that save their repairs in a root before they acknowledge, and keep the margin of room
+// that README.md advises.
+
+import nameless { Device, Geometry, Name, WearGap }
+import random
+
+const large = Geometry { erase_blocks: 4096, pages_per_erase_block: 256, page_size: 16 }
+
+// Each block's tag is its number, and its data is the round in which it was last written.
+type Host { device: Device, names: List<Name>, last_writes: List<u64>, failed_saves: Int = 0 }
+
+fn Host.new(take device: Device, percent_full: Int) -> Host {
+  size = device.geometry().pages() * percent_full / 100
+  names = List.filled_by(size, block => device.write(u64(block), page_of(block, 0)))
+  Host { device, names, last_writes: List.filled(size, u64(0)) }
+}
+
+fn page_of(block: Int, round: u64) -> [u8; 16] {
+  var page: [u8; 16] = [0; 16]
+  page.store_le64(0, u64(block))
+  page.store_le64(8, round)
+  page
+}
+
+// Only the first `hot` blocks are ever replaced.
+fn Host.run(edit self, rounds: u64, hot: Int) {
+  var rng = random.new(1)
+  for round in 1..=rounds {
+    @keep_margin()
+    block = rng.below(hot)
+    name = @device.write(u64(block), page_of(block, round))
+    _ = @device.free(replace(edit @names[block], name))
+    @last_writes[block] = round
+  }
+
+  for block, round in @last_writes {
+    if @device.read(@names[block]) != page_of(block, round)[..] { panic("block {block} was lost") }
+  }
+}
+
+// If a save waits, this acknowledges anyway, and saves once it has the room.
+fn Host.keep_margin(edit self) {
+  failed_before = @failed_saves
+  loop {
+    @device.make_room(@device.geometry().pages_per_erase_block + 2) catch :waiting {
+      @save_repairs()
+      continue
+    }
+
+    break
+  }
+
+  if @failed_saves > failed_before { @device.write_root(0, page_of(0, 0)) }
+}
+
+fn Host.save_repairs(edit self) {
+  notices = List.filled_by(@device.pending(), at => @device.notice(at) else panic("it's pending"))
+  for notice in notices {
+    if @names[Int(notice.tag)] == notice.old_name { @names[Int(notice.tag)] = notice.new_name }
+  }
+
+  @device.write_root(0, page_of(0, 0)) catch :waiting { @failed_saves += 1 }
+  for notice in notices { @device.acknowledge(notice) }
+}
+
+fn always_saves(geometry: Geometry, wear_gap: WearGap?, hot_percent: Int, rounds: u64) {
+  var host = Host.new(Device.new(geometry, wear_gap: wear_gap), 80)
+  host.run(rounds, host.names.size * hot_percent / 100)
+  if host.failed_saves > 0 {
+    panic("a save waited on {geometry}, with a gap of {wear_gap else 0} and {hot_percent}% hot")
+  }
+}
+
+fn main() {
+  for wear_gap in [none, some(4), some(16)] { always_saves(large, wear_gap, 10, 10_000_000) }
+}
