@@ -73,4 +73,15 @@ fn always_saves(geometry: Geometry, wear_gap: WearGap?, hot_percent: Int, rounds
 
 fn main() {
   for wear_gap in [none, some(4), some(16)] { always_saves(large, wear_gap, 10, 10_000_000) }
+
+  var rng = random.new(1)
+  for _ in 0..100 {
+    geometry = Geometry {
+      ..large,
+      erase_blocks: 512 + rng.below(1024),
+      pages_per_erase_block: 32 + rng.below(225),
+    }
+
+    always_saves(geometry, 2 + rng.below(7), 1 + rng.below(50), u64(geometry.pages() * 10))
+  }
 }
