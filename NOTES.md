@@ -25,17 +25,17 @@
 - Freeing a block leaves its notices in the queue, and they still have to be acknowledged.
 - A write that fails with `:waiting` or `:worn_out` may have cleaned, and so may have added notices.
 - A worn-out erase block is never cleaned again, but its blocks can still be read.
-- The flash has worn out when a write has no room and no erase block is worth cleaning. With a wear gap, every erase block is then within the gap of its endurance. Without one, those full of data that never changes may still have most of their life.
+- The flash has worn out when a write has no room, and no erase block is worth cleaning or has to be padded. With a wear gap, every erase block is then within the gap of its endurance. Without one, those full of data that never changes may still have most of their life.
 - A request to clean a named erase block is refused for the first of these that applies: the number is outside the flash; the cleaner has taken another and hasn't finished it; it isn't worth cleaning; it's the whole wear gap ahead.
 - Naming the erase block that the cleaner has already taken always goes on with it. If it was taken for leveling, it needs no freed page, and still counts as leveling.
 - Naming an erase block never starts leveling, even when its pages will go into one that's the whole gap ahead. So a host can't have one with no freed page cleaned, and has to leave that to `clean` or a write.
 - A request that waits has taken its erase block, even if it has moved nothing yet. A volume's request waits too, as its `clean` does, until a `repair` or a write that needs the room.
 - An erase block's written and live pages are those on the flash now. A block that has moved counts only where it went, even while its old name works.
 - If none of the cleaner's samples is worth cleaning, it takes the next erase block that is, going on from the last one that it found that way. That needn't be the emptiest. With a wear gap, it passes over those that the gap doesn't let it erase yet.
-- Without a wear gap, the erase block that was erased last is written first. So a host that cleans sooner than it has to wears a few erase blocks, while others stay unused. With a gap, erase blocks are written in the order in which they were erased, and new ones come first, from number 0 up.
+- Without a wear gap, the erase block that was erased last is written first. So a host that cleans sooner than it has to wears a few erase blocks, while others stay unused. With a gap, erase blocks are begun in the order in which they were erased, and new ones come first, from number 0 up. Two can be partly written at once.
 - A wear gap is a whole number from 1 up. It leaves the capacity as it is, and takes one page of room.
 - With a gap, the cleaner may take a full erase block that has no freed page, so a `clean` may gain no room. Its moves are ordinary ones. They and its erase count as leveling, even if the host frees one of its pages while the cleaner waits.
-- With a gap, cold data moves before it has to: when the cleaner chooses, it takes the least worn erase block whenever its pages would go into one that's the whole gap ahead. A gap above the endurance never moves cold data.
+- With a gap, cold data moves before it has to: when the cleaner chooses, it takes the least worn erase block, if that's full, whenever one that's partly written or next to be begun is the whole gap ahead. Of several that are least worn, it's the first. A gap above the endurance never moves cold data.
 - There's nothing to clean exactly when no erase block is worth cleaning, whether or not the gap allows that erase yet. So an idle device doesn't wear itself.
 - The gap is never a reason to refuse a write, a request for room or a close.
 - A full forwarding table only holds up a move that needs a notice. Cleaning can still move a root, or erase an erase block that has no blocks left. But it finishes the erase block that it has taken first, even one that it took for leveling.

@@ -8,15 +8,13 @@ import ./flash {
   erase_blocks_are_apart,
 }
 import ./forwarding { Forwarding, ForwardingLimit, Notice, both_names_lead_to_one_place, forwarded }
-import ./frontier {
-  Frontier, discarded_pages_add_up, every_page_is_accounted_for, the_next_is_paced,
-}
+import ./frontier { Frontier, discarded_pages_add_up, every_page_is_accounted_for }
 import ./leveler { Leveler, WearGap }
 import ./name { Name }
 import ./victim { Chooser, is_worth_cleaning }
 
 // One erase block's worth of pages is kept for the cleaner to move blocks into. Another may be
-// tied up in the open erase block, whose freed pages can't be recovered until it's full.
+// tied up in partly written erase blocks, whose freed pages can't be recovered until they're full.
 const reserved_erase_blocks = 2
 
 const root_count = 4
@@ -130,6 +128,8 @@ pub type Device {
     leveler.tracks(@flash)
       and @frontier.order is :oldest_first
       and @frontier.fills_least_worn_first(@flash, leveler.gap)
+  } else {
+    @frontier.aside is none
   }
   claim every method { @wear_gap() == (old self).wear_gap() }
   // Every erase is counted, and so is every erased page that's been used, as a write or as a move.
@@ -451,12 +451,36 @@ fn Device.clean_until(edit self, blocks: Size) fails WriteError {
     match @clean() {
       :erased => {}
       :waiting => fail :waiting
-      :nothing_to_clean => {
+      :nothing_to_clean => if @has_overdrawn_reserve() {
+        @take_partly_written()
+      } else {
         proof only_wear_takes_room(self)
         fail :worn_out
       }
     }
   }
+}
+
+// Whether more pages are tied up than the reserve allows for. That takes two partly written erase
+// blocks, and so only happens after leveling has set one aside.
+fn Device.has_overdrawn_reserve(self) -> Bool {
+  empty_roots = root_count - @root_pages.count(page => page is not none)
+  @frontier.tied_up_pages(@flash) >= @flash.geometry.pages_per_erase_block + empty_roots
+}
+
+// Makes a partly written erase block the victim, by padding it. Each page of that counts as a move,
+// since the flash has to write it.
+fn Device.take_partly_written(edit self) {
+  proved require @victim is none and @has_overdrawn_reserve()
+  claim @keeps_blocks(old self) and @notices() == (old self).notices() and @keeps_roots(old self)
+  claim @work_left() < (old self).work_left()
+  claim never panics except [add_up]
+  claim terminates
+
+  erased_before = @frontier.room
+  erase_block = @frontier.pad(edit @flash)
+  @victim = Victim.new(@flash, erase_block)
+  @counts.moves = add_up(@counts.moves, erased_before - @frontier.room)
 }
 
 // Moves the live pages out of one erase block, and erases it. If the forwarding table fills up, it
@@ -528,6 +552,7 @@ inline fn Device.clean_victim(edit self, victim: Victim) -> Cleaning {
 
   proof erase_blocks_are_apart(@flash.geometry, victim.erase_block)
   @victim = victim  // This lets `evacuate` use the room that's kept for the cleaner.
+  if @flash.headers[victim.erase_block].live > 0 { @steer() }
   spec start = self
   end = @flash.first_page(victim.erase_block + 1)
   for page in victim.next_page..end {
@@ -546,6 +571,20 @@ inline fn Device.clean_victim(edit self, victim: Victim) -> Cleaning {
   proof an_empty_erase_block_counts_none(@flash, victim.erase_block)
   @erase_victim(victim)
   :erased
+}
+
+// While the least worn erase block is being cleaned, this sends its pages where they can rest.
+fn Device.steer(edit self) {
+  claim identical(self, Device { ..old self, frontier: @frontier })
+  claim @frontier.room == old @frontier.room
+  claim never panics
+
+  if @victim is some(victim)
+      and @leveler is some(leveler)
+      and victim.erase_block == leveler.least_worn
+      and leveler.should_switch(@flash, @frontier) {
+    @frontier.switch()
+  }
 }
 
 fn Device.erase_victim(edit self, victim: Victim) {
@@ -583,9 +622,7 @@ fn Device.choose_victim(edit self) -> Victim? {
 
   erase_limit = @leveler?.erase_limit(@flash) else @flash.geometry.endurance
   var erase_block = try @chooser.choose(@flash, erase_limit)
-  if @leveler is some(leveler)
-      and leveler.is_due(@flash, erase_block, @frontier.next_erase_block()) {
-    proof the_next_is_paced(@frontier, @flash, leveler.gap, leveler.least_worn)  // So that's full.
+  if @leveler is some(leveler) and leveler.is_due(@flash, @frontier, erase_block) {
     @chooser.keep(erase_block)
     erase_block = leveler.least_worn
   }

@@ -233,11 +233,13 @@ type WearModel {
   leveling_erases: Int = 0,
 }
 
+// Erase blocks are begun in order, and at most two are partly written.
 fn WearModel.check_order(edit self, device: Device) {
-  while @erased.first() is some(first) and device.flash.is_full(u32(first)) { @erased.remove(0) }
-  for at, erase_block in @erased {
-    expect at == 0 or device.flash.headers[erase_block].written == 0
-  }
+  begun = @erased.count(at => device.flash.headers[at].written > 0)
+  expect @erased[begun..].all(at => device.flash.headers[at].written == 0)
+  untouched = @erased.size - begun
+  @erased.retain(at => not device.flash.is_full(u32(at)))
+  expect @erased.size - untouched <= 2
 }
 
 // Checks the erase block that the cleaner would take now against README.md's rule for leveling.

@@ -179,6 +179,22 @@ pub fn Flash.discard(edit self, page: u32) {
   @headers[page / u32(@geometry.pages_per_erase_block)].live -= 1
 }
 
+// Writes the rest of an erase block with pages that are never in use, so that it can be erased.
+pub fn Flash.pad(edit self, erase_block: u32) {
+  proved require erase_block < @headers.size
+  claim @has_padded(old self, erase_block) and @is_full(erase_block)
+  claim @named_pages() == (old self).named_pages() and @live_pages() == (old self).live_pages()
+  claim never panics
+  claim terminates
+
+  while not @is_full(erase_block) {
+    invariant @has_padded(old self, erase_block) and @named_pages() == (old self).named_pages()
+    decreases @geometry.pages_per_erase_block - @headers[erase_block].written
+
+    @discard(@take_next_page(erase_block, :named, 0).page)
+  }
+}
+
 // The old bytes are left in place to save time, since no name leads to an unused page.
 pub fn Flash.erase(edit self, erase_block: u32, next_erased: u32?) {
   require @is_full(erase_block), @headers[erase_block].live == 0, not @is_worn_out(erase_block)
@@ -230,6 +246,23 @@ pub spec fn Flash.is_same_except(self, before: Flash, first: Int, second: Int) -
       page == first
         or page == second
         or (@spares[page] == before.spares[page] and @bytes_at(page) == before.bytes_at(page))
+    }
+}
+
+// Whether the only change is that some of this erase block's unused pages have been written.
+pub spec fn Flash.has_padded(self, before: Flash, erase_block: Int) -> Bool {
+  @geometry == before.geometry
+    and @spares.size == before.spares.size
+    and @contents == before.contents
+    and before.headers.get(erase_block) is some(header)
+    and @headers.get(erase_block) is some(padded)
+    and @headers
+      == before.headers.with_item_at(erase_block, Header { ..header, written: padded.written })
+    and every page, spare in before.spares {
+      @spares[page] == spare
+        or (spare.use is :unused
+          and @spares[page].use is :unused
+          and @spares[page].cycle > spare.cycle)
     }
 }
 

@@ -8,10 +8,12 @@ import ./name { Name }
 pub type Order = newest_first | oldest_first
 
 // Where the next page will be written. Pages go into the open erase block until it's full, and then
-// into the first of the erased ones. `room` counts the erased pages in all of them.
+// into the one that was set aside, or else the first of the erased ones. `room` counts the erased
+// pages in all of them.
 pub type Frontier {
   pub readonly order: Order,
   open: u32?,
+  pub readonly aside: u32? = none,
   first_erased: u32?,
   last_erased: u32,  // This means nothing while none is erased.
   pub readonly room: Size,
@@ -41,6 +43,22 @@ pub fn Frontier.new(flash: Flash, order: Order) -> Frontier {
 // The erase block that the next page will go into, if there's room for one.
 pub fn Frontier.next_erase_block(self) -> u32? { @open else @first_erased }
 
+// The erase block that it would go into after a `switch`.
+pub fn Frontier.other_erase_block(self) -> u32? { @aside else @first_erased }
+
+// Sets the open erase block aside, until the other one is full or this is called again.
+pub fn Frontier.switch(edit self) { swap(edit @open, edit @aside) }
+
+// The freed pages that can't be recovered yet, because their erase blocks aren't full.
+pub fn Frontier.tied_up_pages(self, flash: Flash) -> Int {
+  freed_pages(flash, @open) + freed_pages(flash, @aside)
+}
+
+fn freed_pages(flash: Flash, erase_block: u32?) -> Int {
+  header = flash.headers[erase_block else return 0]
+  Int(header.written) - header.live
+}
+
 // Writes the next page.
 pub fn Frontier.write(edit self, edit flash: Flash, use: Use, tag: u64, bytes: [u8]) -> Name {
   require bytes.size == flash.geometry.page_size
@@ -61,6 +79,28 @@ pub fn Frontier.move(edit self, edit flash: Flash, page: u32) -> Name {
   claim never panics
 
   flash.move(page, @advance(flash))
+}
+
+// Pads the less worn of two partly written erase blocks, and returns it. Neither a wear gap nor the
+// endurance can forbid that one's erase.
+pub fn Frontier.pad(edit self, edit flash: Flash) -> u32 {
+  proved require @tracks(flash) and @tied_up_pages(flash) >= flash.geometry.pages_per_erase_block
+  claim @tracks(flash)
+  claim @keeps_pace(flash, old self, old flash)
+  claim never panics
+  claim terminates
+
+  (some(open), some(aside)) = (@open, @aside.take()) else panic("one can't tie up so many pages")
+  (padded, kept) = if flash.headers[open].erases < flash.headers[aside].erases {
+    (open, aside)
+  } else {
+    (aside, open)
+  }
+
+  @open = kept
+  @room -= flash.geometry.pages_per_erase_block - flash.headers[padded].written
+  flash.pad(padded)
+  padded
 }
 
 // Erases an erase block, and makes it the first or the last of the erased ones.
@@ -124,7 +164,7 @@ fn Frontier.advance(edit self, flash: Flash) -> u32 {
   }
 
   is_last_page = flash.headers[erase_block].written + 1 == flash.geometry.pages_per_erase_block
-  @open = if is_last_page { none } else { erase_block }
+  @open = if is_last_page { @aside.take() } else { erase_block }
   @room -= 1
   erase_block
 }
@@ -139,6 +179,12 @@ pub spec fn Frontier.tracks(self, flash: Flash) -> Bool {
 spec fn Frontier.matches(self, headers: [Header], size: Int) -> Bool {
   @room == erased_pages(headers, size)
     and (if @open is some(open) { open < headers.size and 0 < headers[open].written < size })
+    and (if @aside is some(aside) {
+      aside < headers.size
+        and 0 < headers[aside].written < size
+        and @next_erase_block() is some(next)
+        and next != aside
+    })
     and @first_erased == @erased.first()
     and (if @erased.last() is some(last) { @last_erased == last })
     and @erased.all_distinct(erase_block => erase_block)
@@ -150,12 +196,14 @@ spec fn Frontier.matches(self, headers: [Header], size: Int) -> Bool {
     and every at, header in headers {
       header.written == size
         or (@open is some(open) and open == at)
+        or (@aside is some(aside) and aside == at)
         or any erase_block in @erased { erase_block == at }
     }
 }
 
 // No erase block is written, or is due to be, before one that has `gap` fewer erases is full.
-// That's what lets the cleaner erase the least worn whenever it needs to.
+// That's what lets the cleaner erase the least worn whenever it needs to. One is only set aside for
+// another that differs from it in wear, which is what `pad` relies on.
 pub spec fn Frontier.fills_least_worn_first(self, flash: Flash, gap: Int) -> Bool {
   @is_paced(flash.headers, flash.geometry.pages_per_erase_block, gap)
 }
@@ -174,6 +222,13 @@ spec fn Frontier.is_paced(self, headers: [Header], size: Int, gap: Int) -> Bool 
       if begun.written > 0 and unfilled.written < size { begun.erases - unfilled.erases < gap }
     }
   })
+    and (if @aside is some(aside)
+        and @next_erase_block() is some(next)
+        and aside < headers.size
+        and next < headers.size {
+          headers[next].erases != headers[aside].erases
+            and headers[next].erases - headers[aside].erases < gap
+        })
     and every later in 0..@erased.size {
       every earlier in 0..later {
         if @erased[earlier] < headers.size and @erased[later] < headers.size {
@@ -181,17 +236,6 @@ spec fn Frontier.is_paced(self, headers: [Header], size: Int, gap: Int) -> Bool 
         }
       }
     }
-}
-
-// The erase block that's written next is no exception, even if it hasn't been begun.
-pub proof fn the_next_is_paced(frontier: Frontier, flash: Flash, gap: Int, unfilled: Int) {
-  require frontier.tracks(flash), frontier.fills_least_worn_first(flash, gap), gap > 0
-  require 0 <= unfilled < flash.headers.size
-  claim if frontier.next_erase_block() is some(next) {
-    next < flash.headers.size
-      and (flash.headers[unfilled].written == flash.geometry.pages_per_erase_block
-        or flash.headers[next].erases - flash.headers[unfilled].erases < gap)
-  }
 }
 
 // The pages that are neither erased nor live include those discarded in any one erase block.
@@ -211,20 +255,27 @@ pub proof fn discarded_pages_add_up(frontier: Frontier, flash: Flash) {
     == flash.headers.sum(_ => size) - frontier.room - flash.live_pages()
 }
 
-// If no page can be recovered, the only ones that are wasted are in the open erase block.
+// If no page can be recovered, the only ones that are wasted are those that are tied up.
 pub proof fn every_page_is_accounted_for(frontier: Frontier, flash: Flash) {
   require frontier.tracks(flash)
   require every erase_block in 0..flash.headers.size { not flash.can_recover(erase_block) }
 
   spec size = flash.geometry.pages_per_erase_block
 
-  claim flash.geometry.pages() - frontier.room - flash.live_pages() - flash.lost_pages() < size
+  claim flash.geometry.pages() - frontier.room - flash.live_pages() - flash.lost_pages()
+    <= frontier.tied_up_pages(flash)
 
   headers = flash.headers
   endurance = flash.geometry.endurance
 
-  // Nothing is wasted outside the open erase block.
-  sum_differs_at(headers, frontier.open else 0, header => wasted(header, endurance), _ => 0)
+  // Nothing is wasted outside the open erase block, and the one that was set aside.
+  others = if frontier.aside is some(aside) {
+    headers.with_item_at(aside, Header { next_erased: none })
+  } else {
+    headers
+  }
+
+  sum_differs_at(others, frontier.open else 0, header => wasted(header, endurance), _ => 0)
   sum_bounds(headers, _ => size, size, size)
 
   // The wasted pages are those that aren't erased, live or lost.

@@ -7,8 +7,13 @@
 // to another, and have to move again in the next lap. So the least worn is also cleaned whenever
 // its data would land in one that's the whole gap ahead. There it can rest until the others catch
 // up.
+//
+// It has to have that erase block to itself. The host's newer blocks are soon freed, and their
+// pages can't be recovered while the erase block is so far ahead. So one that the host has partly
+// written is set aside for the while.
 
 import ./flash { Endurance, Flash }
+import ./frontier { Frontier }
 
 // The most by which the erase counts of two erase blocks may differ.
 pub type WearGap = Int where it >= 1
@@ -30,10 +35,21 @@ pub fn Leveler.erase_limit(self, flash: Flash) -> Endurance {
   fewest + min(@gap, flash.geometry.endurance - fewest)
 }
 
-// Whether to clean the least worn erase block before the one that was chosen. `destination` is
-// where the next page will be moved to.
-pub fn Leveler.is_due(self, flash: Flash, chosen: u32, destination: u32?) -> Bool {
-  @is_ahead(flash, chosen) or (destination is some(next) and @is_ahead(flash, next))
+// Whether to clean the least worn erase block before the one that was chosen.
+pub fn Leveler.is_due(self, flash: Flash, frontier: Frontier, chosen: u32) -> Bool {
+  could_rest = (frontier.next_erase_block() is some(next) and @is_ahead(flash, next))
+    or (frontier.other_erase_block() is some(other) and @is_ahead(flash, other))
+  @is_ahead(flash, chosen) or (could_rest and flash.is_full(@least_worn))
+}
+
+// Whether the least worn's pages belong in the frontier's other erase block. One that's among the
+// least worn is never set aside, since the gap may need it to be erased, and so to be full.
+pub fn Leveler.should_switch(self, flash: Flash, frontier: Frontier) -> Bool {
+  frontier.next_erase_block() is some(next)
+    and frontier.other_erase_block() is some(other)
+    and not @is_ahead(flash, next)
+    and @is_ahead(flash, other)
+    and flash.headers[next].erases > @fewest_erases(flash)
 }
 
 // Whether an erase block is the whole gap ahead of the least worn one.

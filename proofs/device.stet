@@ -74,10 +74,10 @@ proof fn oldest_only_forwards_its_own(notices: [Notice], name: Name) {
   }
 }
 
-// When nothing is worth cleaning, each page is live, erased, lost to wear or in the open erase
-// block. The reserve covers that erase block, the roots and the cleaner's own room.
+// When nothing is worth cleaning, each page is live, erased, lost to wear or tied up. The reserve
+// covers those that are tied up, the roots and the cleaner's own room.
 proof fn only_wear_takes_room(device: Device) {
-  require not device.can_clean()
+  require not device.can_clean() and not device.has_overdrawn_reserve()
   claim device.room() > device.capacity - device.used - device.flash.lost_pages()
 
   every_page_is_accounted_for(device.frontier, device.flash)

@@ -181,19 +181,52 @@ test "naming an erase block can't start leveling, but goes on with it" {
   expect device.counts.leveling_erases == 1 and device.counts.leveling_moves == 4
 }
 
-test "cold data is leveled into a worn erase block, though another is partly written" {
-  var device = Device.new(small, wear_gap: 2)
-  for tag in 0..4 { _ = device.write(u64(tag), page_of(0)) }
+fn write_blocks(edit device: Device, count: Size) -> List<Name> {
+  List.filled_by(count, _ => device.write(9, page_of(9)))
+}
+
+// Fills erase block 0 with cold data, and wears the others until erase block 1, which is the next
+// to be begun, is 2 erases ahead. Newer blocks fill erase block 6, and all but a page of 7.
+fn wear_around_cold_data(edit device: Device) -> (List<Name>, List<Name>) {
+  size = device.geometry().pages_per_erase_block
+  cold = write_blocks(edit device, size)
   for _ in 0..12 {
-    write_and_free_four(edit device)
+    for name in write_blocks(edit device, size) { expect device.free(name) }
     expect device.clean() == :erased
   }
 
   expect wear_of(device) == [0, 2, 2, 2, 2, 2, 1, 1]
-  names = List.filled_by(7, _ => device.write(9, page_of(9)))
-  expect device.free(names[0]) and device.clean() == :erased
+  (cold, write_blocks(edit device, 2 * size - 1))
+}
+
+test "cold data is leveled into a worn erase block, though another is partly written" {
+  var device = Device.new(small, wear_gap: 2)
+  (cold, newer) = wear_around_cold_data(edit device)
+  expect device.free(newer[0]) and device.clean() == :erased
   expect wear_of(device) == [1, 2, 2, 2, 2, 2, 1, 1]
-  for name in names[1..] { expect device.locate(name) == name }
+  for name in newer[1..] { expect device.locate(name) == name }
+
+  expect "{cold.filter_map(name => device.locate(name))}" == "[4@3, 5@3, 6@3, 7@3]"
+  expect "{write_blocks(edit device, 2)}" == "[31@2, 8@3]"
+}
+
+test "freed pages in two partly written erase blocks cost no capacity" {
+  geometry = Geometry { ..small, pages_per_erase_block: 8 }
+  var device = Device.new(geometry, forwarding_limit: 7, wear_gap: 2)
+  (cold, newer) = wear_around_cold_data(edit device)
+  expect device.free(newer[0]) and device.clean() == :waiting
+  for name in cold + newer[1..14] { expect device.free(name) }
+
+  // Erase blocks 1 and 7 each lack a page, and neither is padded while there's another way.
+  device.make_room(42)
+  expect device.room() == 42 and device.counts.moves == 7 and device.clean() == :nothing_to_clean
+
+  expect device.capacity - device.used == 43
+  expect device.make_room(43) fails :waiting
+  device.acknowledge(try device.notice())
+  device.make_room(43)
+  expect device.erases_of(7) == 2 and device.counts.moves == 9 and device.counts.leveling_moves == 7
+  expect device.read(newer[14]) == page_of(9)[..]
 }
 
 // Each of its nine blocks has been written once.
