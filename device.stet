@@ -9,7 +9,7 @@ import ./flash {
 }
 import ./forwarding { Forwarding, ForwardingLimit, Notice, both_names_lead_to_one_place, forwarded }
 import ./frontier { Frontier, discarded_pages_add_up, every_page_is_accounted_for }
-import ./leveler { Leveler, WearGap }
+import ./leveler { Leveler, Source, WearGap }
 import ./name { Name }
 import ./victim { Chooser, is_worth_cleaning }
 
@@ -232,6 +232,7 @@ pub fn Device.write(edit self, tag: u64, bytes: [u8]) -> Name fails WriteError {
 
   if bytes.size != @flash.geometry.page_size { fail :wrong_size }
   @make_room(1)
+  @steer(:host)
   @used += 1
   @counts.writes = add_up(@counts.writes, 1)
   @frontier.write(edit @flash, :named, tag, bytes)
@@ -323,6 +324,7 @@ pub fn Device.write_root(edit self, root: Root, bytes: [u8]) fails WriteError {
 
   if bytes.size != @flash.geometry.page_size { fail :wrong_size }
   @clean_until(1)
+  @steer(:host)
   @clear_root(root)
   @counts.writes = add_up(@counts.writes, 1)
   @root_pages[root] = @frontier.write(edit @flash, :root, u64(root), bytes).page
@@ -552,7 +554,7 @@ inline fn Device.clean_victim(edit self, victim: Victim) -> Cleaning {
 
   proof erase_blocks_are_apart(@flash.geometry, victim.erase_block)
   @victim = victim  // This lets `evacuate` use the room that's kept for the cleaner.
-  if @flash.headers[victim.erase_block].live > 0 { @steer() }
+  if @flash.headers[victim.erase_block].live > 0 { @steer(:least_worn) }
   spec start = self
   end = @flash.first_page(victim.erase_block + 1)
   for page in victim.next_page..end {
@@ -573,8 +575,9 @@ inline fn Device.clean_victim(edit self, victim: Victim) -> Cleaning {
   :erased
 }
 
-// While the least worn erase block is being cleaned, this sends its pages where they can rest.
-fn Device.steer(edit self) {
+// While the least worn erase block is being cleaned, this sends its pages where they can rest, and
+// keeps out those that the host writes during a wait.
+fn Device.steer(edit self, source: Source) {
   claim identical(self, Device { ..old self, frontier: @frontier })
   claim @frontier.room == old @frontier.room
   claim never panics
@@ -582,7 +585,7 @@ fn Device.steer(edit self) {
   if @victim is some(victim)
       and @leveler is some(leveler)
       and victim.erase_block == leveler.least_worn
-      and leveler.should_switch(@flash, @frontier) {
+      and leveler.should_switch(@flash, @frontier, source) {
     @frontier.switch()
   }
 }

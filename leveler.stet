@@ -18,6 +18,9 @@ import ./frontier { Frontier }
 // The most by which the erase counts of two erase blocks may differ.
 pub type WearGap = Int where it >= 1
 
+// Where a page that's about to be written comes from.
+pub type Source = host | least_worn
+
 // `least_worn` is the first of the erase blocks with the fewest erases. It crosses the flash once
 // each time that number goes up, so following it reads about one header for each erase.
 pub type Leveler {
@@ -42,13 +45,15 @@ pub fn Leveler.is_due(self, flash: Flash, frontier: Frontier, chosen: u32) -> Bo
   @is_ahead(flash, chosen) or (could_rest and flash.is_full(@least_worn))
 }
 
-// Whether the least worn's pages belong in the frontier's other erase block. One that's among the
-// least worn is never set aside, since the gap may need it to be erased, and so to be full.
-pub fn Leveler.should_switch(self, flash: Flash, frontier: Frontier) -> Bool {
+// Whether a page belongs in the frontier's other erase block. Cold data belongs in one that's the
+// whole gap ahead, and the host's doesn't. One that's among the least worn is never set aside,
+// since the gap may need it to be erased, and so to be full.
+pub fn Leveler.should_switch(self, flash: Flash, frontier: Frontier, source: Source) -> Bool {
+  is_cold = source is :least_worn
   frontier.next_erase_block() is some(next)
     and frontier.other_erase_block() is some(other)
-    and not @is_ahead(flash, next)
-    and @is_ahead(flash, other)
+    and @is_ahead(flash, next) != is_cold
+    and @is_ahead(flash, other) == is_cold
     and flash.headers[next].erases > @fewest_erases(flash)
 }
 

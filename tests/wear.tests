@@ -210,6 +210,17 @@ test "cold data is leveled into a worn erase block, though another is partly wri
   expect "{write_blocks(edit device, 2)}" == "[31@2, 8@3]"
 }
 
+test "what the host writes while leveling waits is kept apart from the cold data" {
+  var device = Device.new(small, forwarding_limit: 1, wear_gap: 2)
+  (_, newer) = wear_around_cold_data(edit device)
+  expect device.free(newer[0]) and device.clean() == :waiting
+  if each(true, false) { device.write_root(0, page_of(9)) } else { _ = device.write(9, page_of(9)) }
+  expect device.usage_of(7)?.written == 4 and device.usage_of(1)?.written == 1
+
+  while device.clean() is :waiting { device.acknowledge(try device.notice()) }
+  expect "{(try device.notice()).new_name}" == "7@3"
+}
+
 test "freed pages in two partly written erase blocks cost no capacity" {
   geometry = Geometry { ..small, pages_per_erase_block: 8 }
   var device = Device.new(geometry, forwarding_limit: 7, wear_gap: 2)
