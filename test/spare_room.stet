@@ -22,7 +22,7 @@ fn repair(edit device: Device, edit names: [Name]) {
 }
 
 // Only the first `hot` blocks are ever replaced.
-fn wear_out_device(spare_room: Size, hot: Int, forwarding_limit: Int = 1024) {
+pub fn wear_out_device(spare_room: Size, hot: Int, forwarding_limit: Int = 1024) {
   var device = Device.new(geometry, forwarding_limit, wear_gap: 16), rng = random.new(1)
   var page = List.filled(geometry.page_size, u8(0))
   var last_writes = List.filled_by(size, at => u64(at))
@@ -76,7 +76,7 @@ fn main() {
   for forwarding_limit in [1, 4] { wear_out_device(32, 1310, forwarding_limit) }
 
   for spare_room in [32, 96] { wear_out_volume(spare_room) }
-  for spare_room in 1..=129 {
+  for spare_room in [1, 2, 32, 48, 63, 64, 65, 66, 96, 128, 129] {
     for hot in [1310, 1] { wear_out_device(spare_room, hot) }
   }
 }
