@@ -240,6 +240,29 @@ test "freed pages in two partly written erase blocks cost no capacity" {
   expect device.read(newer[14]) == page_of(9)[..]
 }
 
+fn use_up_room(edit device: Device) {
+  while device.room() > 0 { expect device.free(device.write(9, page_of(9))) }
+}
+
+test "leveling stops once there's an erase block that the gap lets the cleaner take" {
+  var device = Device.new(Geometry { ..small, erase_blocks: 64 }, wear_gap: 2)
+  names = write_blocks(edit device, 240)
+  for erase_block in [60, 61, 62, 63, 60, 61, 62, 63] {
+    use_up_room(edit device)
+    expect device.clean_erase_block(erase_block) == :erased
+  }
+
+  use_up_room(edit device)
+  expect device.clean() == :erased and device.erases_of(0) == 1 and device.pending() == 4
+  while device.notice() is some(notice) { device.acknowledge(notice) }
+  for name in names[236..] { expect device.free(name) }
+
+  before = device.counts
+  expect "{device.write(9, page_of(9))}" == "0@2"
+  expect device.erases_of(59) == 1 and device.counts.erases == before.erases + 1
+  expect device.counts.moves == before.moves
+}
+
 // Each of its nine blocks has been written once.
 fn full_volume(geometry: Geometry, wear_gap: WearGap?) -> Volume {
   var volume = Volume.new(Device.new(geometry, wear_gap: wear_gap), 9)
