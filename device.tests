@@ -252,7 +252,14 @@ fn WearModel.check_choice(self, device: Device, gap: Int) {
   // Moves go into an erase block that's partly written, or into the next one to be begun.
   begun = @erased.count(at => headers[at].written > 0)
   could_rest = @erased.first_items(begun + 1).any(at => headers[at].erases == fewest + gap)
-  if could_rest and not @erased.has(least_worn) { expect device.erased_next() == least_worn }
+  allowed = List
+    .filled_by(headers.size, at => Int(at))
+    .filter(at => device.expected_refusal(at, none) is none)
+  if allowed.is_empty() or (could_rest and not @erased.has(least_worn)) {
+    expect device.erased_next() == least_worn
+  } else {
+    expect allowed.has(device.erased_next())
+  }
 }
 
 // Cleans the named erase block, or has the device choose if there's none or it's refused.

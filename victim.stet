@@ -23,6 +23,10 @@ pub fn Chooser.choose(edit self, flash: Flash, erase_limit: Endurance) -> u32? {
     every erase_block in 0..flash.headers.size { not flash.can_recover(erase_block) }
   }
 
+  claim if result is some(chosen) and flash.headers[chosen].erases >= erase_limit {
+    every at, header in flash.headers { header.erases >= erase_limit or not flash.can_recover(at) }
+  }
+
   put_off = @put_off.take()
   count = flash.geometry.erase_blocks
   var best: u32? = none, fewest_live = flash.geometry.pages_per_erase_block
