@@ -123,7 +123,7 @@ pub type Device {
   claim @used == @flash.named_pages() and @used <= @capacity and @capacity > 0
   claim @flash.live_pages() == @used + @root_pages.count(page => page is not none)
   claim can_finish_cleaning(@victim, @frontier.room, @flash, @leveler)
-  claim @chooser.is_for(@flash)
+  claim @chooser.is_for(@flash, @victim?.erase_block)
   claim if @leveler is some(leveler) {
     leveler.tracks(@flash)
       and @frontier.order is :oldest_first
@@ -285,6 +285,7 @@ pub fn Device.free(edit self, name: Name) -> Bool {
 
   current = @locate(name) else return false
   @flash.discard(current.page)
+  @chooser.note_freed(@flash, current.page)
   @used -= 1
   true
 }
@@ -347,7 +348,9 @@ pub fn Device.clear_root(edit self, root: Root) {
   claim every other in 0..root_count { other == root or @root(other) == (old self).root(other) }
   claim @keeps_blocks(old self) and @keeps_notices(old self)
 
-  if @root_pages[root].take() is some(page) { @flash.discard(page) }
+  page = @root_pages[root].take() else return
+  @flash.discard(page)
+  @chooser.note_freed(@flash, page)
 }
 
 // The number of notices that haven't been acknowledged.
@@ -626,7 +629,8 @@ fn Device.choose_victim(edit self) -> Victim? {
   erase_limit = @leveler?.erase_limit(@flash) else @flash.geometry.endurance
   var erase_block = try @chooser.choose(@flash, erase_limit)
   if @leveler is some(leveler) and leveler.is_due(@flash, @frontier, erase_block) {
-    @chooser.keep(erase_block)
+    unfilled = [@frontier.next_erase_block(), @frontier.other_erase_block()]
+    @chooser.keep(@flash, erase_block, erase_limit, unfilled)
     erase_block = leveler.least_worn
   }
 
