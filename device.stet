@@ -616,6 +616,7 @@ fn Device.erase_victim(edit self, victim: Victim) {
 // Returns none only if no erase block is worth cleaning. Nothing is leveled then, so an idle device
 // doesn't wear itself.
 fn Device.choose_victim(edit self) -> Victim? {
+  proved require @victim is none
   claim identical(self, Device { ..old self, chooser: @chooser })
   claim (result is none) == not @can_clean()
   claim if result is some(victim) {

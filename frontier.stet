@@ -51,6 +51,9 @@ pub fn Frontier.switch(edit self) { swap(edit @open, edit @aside) }
 
 // The freed pages that can't be recovered yet, because their erase blocks aren't full.
 pub fn Frontier.tied_up_pages(self, flash: Flash) -> Int {
+  proved require @tracks(flash)
+  claim never panics
+
   freed_pages(flash, @open) + freed_pages(flash, @aside)
 }
 
@@ -64,6 +67,8 @@ pub fn Frontier.write(edit self, edit flash: Flash, use: Use, tag: u64, bytes: [
   require bytes.size == flash.geometry.page_size
   proved require @tracks(flash) and @room > 0
   proved require use is not :unused
+  claim flash.has_written(old flash, result, use, tag) and flash.bytes_at(result.page) == bytes
+  claim flash.is_same_except(old flash, result.page, result.page)
   claim @tracks(flash)
   claim @keeps_pace(flash, old self, old flash)
   claim never panics
@@ -177,6 +182,8 @@ pub spec fn Frontier.tracks(self, flash: Flash) -> Bool {
 }
 
 spec fn Frontier.matches(self, headers: [Header], size: Int) -> Bool {
+  opaque
+
   @room == erased_pages(headers, size)
     and (if @open is some(open) { open < headers.size and 0 < headers[open].written < size })
     and (if @aside is some(aside) {
@@ -217,6 +224,8 @@ pub spec fn Frontier.keeps_pace(self, flash: Flash, before: Frontier, flash_befo
 }
 
 spec fn Frontier.is_paced(self, headers: [Header], size: Int, gap: Int) -> Bool {
+  opaque
+
   (every begun in headers {
     every unfilled in headers {
       if begun.written > 0 and unfilled.written < size { begun.erases - unfilled.erases < gap }
@@ -259,9 +268,6 @@ pub proof fn discarded_pages_add_up(frontier: Frontier, flash: Flash) {
 pub proof fn every_page_is_accounted_for(frontier: Frontier, flash: Flash) {
   require frontier.tracks(flash)
   require every erase_block in 0..flash.headers.size { not flash.can_recover(erase_block) }
-
-  spec size = flash.geometry.pages_per_erase_block
-
   claim flash.geometry.pages() - frontier.room - flash.live_pages() - flash.lost_pages()
     <= frontier.tied_up_pages(flash)
 
@@ -269,18 +275,36 @@ pub proof fn every_page_is_accounted_for(frontier: Frontier, flash: Flash) {
   endurance = flash.geometry.endurance
 
   // Nothing is wasted outside the open erase block, and the one that was set aside.
-  others = if frontier.aside is some(aside) {
-    headers.with_item_at(aside, Header { next_erased: none })
-  } else {
-    headers
+  prove headers.sum(header => wasted(header, endurance)) <= frontier.tied_up_pages(flash) by {
+    others = if frontier.aside is some(aside) {
+      headers.with_item_at(aside, Header { next_erased: none })
+    } else {
+      headers
+    }
+
+    sum_differs_at(others, frontier.open else 0, header => wasted(header, endurance), _ => 0)
   }
 
-  sum_differs_at(others, frontier.open else 0, header => wasted(header, endurance), _ => 0)
-  sum_bounds(headers, _ => size, size, size)
+  what_is_wasted(flash)
+}
 
-  // The wasted pages are those that aren't erased, live or lost.
-  prove headers.sum(header => wasted(header, endurance))
-    == headers.sum(_ => size) - frontier.room - flash.live_pages() - flash.lost_pages()
+// The wasted pages are those that aren't erased, live or lost.
+proof fn what_is_wasted(flash: Flash) {
+  spec size = flash.geometry.pages_per_erase_block
+
+  claim flash.headers.sum(header => wasted(header, flash.geometry.endurance))
+    == flash.geometry.pages()
+      - erased_pages(flash.headers, size)
+      - flash.live_pages()
+      - flash.lost_pages()
+
+  headers = flash.headers
+  sum_bounds(headers, _ => size, size, size)
+  prove headers.sum(header => wasted(header, flash.geometry.endurance))
+    == headers.sum(_ => size)
+      - erased_pages(headers, size)
+      - flash.live_pages()
+      - flash.lost_pages()
 }
 
 spec fn wasted(header: Header, endurance: Int) -> Int {

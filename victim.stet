@@ -124,6 +124,8 @@ pub spec fn Chooser.is_for(self, flash: Flash, taken: u32?) -> Bool {
 }
 
 spec fn Shortage.describes(self, headers: [Header], taken: u32?) -> Bool {
+  opaque
+
   (every entry in @unfilled {
     if entry is some(at) { at < headers.size }
   })
