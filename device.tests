@@ -50,6 +50,14 @@ test "a full device refuses a write until a block is freed" {
   expect device.free(names[0]) and device.read(device.write(0, "cd")) == "cd".bytes
 }
 
+test "a request for room beyond the unused capacity is refused, though the room is there" {
+  var device = small_device()
+  _ = device.write(0, "ab")
+  expect device.room() == 20 and device.capacity - device.used == 11
+  expect device.make_room(11) succeeds
+  expect device.make_room(12) fails :full
+}
+
 expect Device.new(Geometry { ..small, erase_blocks: 3 }) fails TooSmall {}
 expect Device.new(Geometry { ..small, erase_blocks: 7, pages_per_erase_block: 1 }).capacity == 1
 

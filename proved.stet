@@ -114,6 +114,43 @@ pub fn can_keep_writing(edit device: Device, tag: u64, bytes: [u8]) -> Name fail
   }
 }
 
+// A host that can't save its repairs only has to make them in memory and acknowledge. It then gets
+// its room and can save, unless the flash wears out. Either way, each pointer still has its block.
+pub fn goes_on_by_acknowledging(
+  edit device: Device,
+  edit pointer: Name,
+  margin: Size,
+  repairs: [u8],
+) fails WriteError {
+  require repairs.size == device.geometry().page_size, device.read(pointer) is not none
+  require 0 < margin <= device.capacity - device.used
+  claim device.read(pointer) == (old device).read(old pointer)
+  claim if succeeds {
+    device.read_root(0) == repairs and device.room() >= margin - 1
+  } else {
+    fails :worn_out and device.lost_pages() > device.capacity - device.used - margin
+  }
+
+  claim never panics except [add_up]
+  claim terminates
+
+  loop {
+    invariant device.block(pointer) == (old device).block(old pointer)
+    decreases 2 * device.work_left() + device.notices().size
+
+    device.make_room(margin) catch :waiting {
+      notice = device.notice() else never
+      if pointer == notice.old_name { pointer = notice.new_name }
+      device.acknowledge(notice) catch _ { never }
+      continue
+    }
+
+    break
+  }
+
+  device.write_root(0, repairs)
+}
+
 // No page is lost until some erase block has been erased as often as it can be.
 pub proof fn only_wear_loses_pages(device: Device) {
   claim if device.lost_pages() > 0 { device.most_erases() == device.geometry().endurance }

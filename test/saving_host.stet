@@ -38,30 +38,37 @@ fn Host.run(edit self, rounds: u64, hot: Int) {
   }
 }
 
-// If a save waits, this acknowledges anyway, and saves once it has the room.
+// Once a save has waited, this acknowledges without saving, and saves when it has the room.
 fn Host.keep_margin(edit self) {
-  failed_before = @failed_saves
+  var is_saved = true
   loop {
     @device.make_room(@device.geometry().pages_per_erase_block + 2) catch :waiting {
-      @save_repairs()
+      @repair()
+      if is_saved {
+        @save() catch :waiting { is_saved = false }
+      }
+
+      while @device.notice() is some(notice) { @device.acknowledge(notice) }
       continue
     }
 
     break
   }
 
-  if @failed_saves > failed_before { @device.write_root(0, page_of(0, 0)) }
+  if not is_saved {
+    @failed_saves += 1
+    @save()
+  }
 }
 
-fn Host.save_repairs(edit self) {
-  notices = List.filled_by(@device.pending(), at => @device.notice(at) else panic("it's pending"))
-  for notice in notices {
+fn Host.repair(edit self) {
+  for position in 0..@device.pending() {
+    notice = @device.notice(position) else panic("pending counts the notices")
     if @names[Int(notice.tag)] == notice.old_name { @names[Int(notice.tag)] = notice.new_name }
   }
-
-  @device.write_root(0, page_of(0, 0)) catch :waiting { @failed_saves += 1 }
-  for notice in notices { @device.acknowledge(notice) }
 }
+
+fn Host.save(edit self) { @device.write_root(0, page_of(0, 0)) }
 
 fn always_saves(geometry: Geometry, wear_gap: WearGap?, hot_percent: Int, rounds: u64) {
   var host = Host.new(Device.new(geometry, wear_gap: wear_gap), 80)
@@ -71,7 +78,16 @@ fn always_saves(geometry: Geometry, wear_gap: WearGap?, hot_percent: Int, rounds
   }
 }
 
+// README.md says that the margin can run out on these devices.
+fn goes_on_without_saving(take device: Device, percent_full: Int) {
+  var host = Host.new(device, percent_full)
+  host.run(1_000_000, host.names.size / 10)
+  if host.failed_saves == 0 { panic("no save waited, so this tested nothing") }
+}
+
 fn main() {
+  goes_on_without_saving(Device.new(large, wear_gap: 1), 80)
+  goes_on_without_saving(Device.new(large, forwarding_limit: 4), 90)
   for wear_gap in [none, some(4), some(16)] { always_saves(large, wear_gap, 10, 10_000_000) }
 
   var rng = random.new(1)
