@@ -1,6 +1,6 @@
 // A host that picks the erase blocks to clean, as a user of the package sees it.
 
-import nameless { CleanError, Counts, Device, Geometry, Name, Volume }
+import nameless { CleanError, Counts, Device, DeviceRefused, Geometry, Name, Volume }
 
 const small = Geometry { erase_blocks: 8, pages_per_erase_block: 4, page_size: 16 }
 
@@ -162,6 +162,20 @@ test "a volume cleans the named erase block, and keeps its blocks" {
   expect volume.clean_erase_block(1) == :erased and volume.device.counts.moves == 3
   expect volume.device.erases_of(0) == 0 and volume.device.erases_of(1) == 1
   expect_kept_blocks(volume)
+  expect_kept_blocks(Volume.open(volume.close()))
+}
+
+test "a closed volume's device that waits needs the volume opened, and not an acknowledgement" {
+  var device = trimmed_volume(Device.new(small, forwarding_limit: 2)).close()
+  expect device.clean_erase_block(1) == :waiting
+
+  var acknowledged = copy device
+  acknowledged.acknowledge(try acknowledged.notice())
+  expect Volume.open(acknowledged) fails DeviceRefused { reason: :damaged, .. }
+
+  var volume = Volume.open(device)
+  volume.repair()
+  expect volume.clean_erase_block(1) == :erased and volume.device.erases_of(1) == 1
   expect_kept_blocks(Volume.open(volume.close()))
 }
 
