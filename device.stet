@@ -624,6 +624,14 @@ fn Device.choose_victim(edit self) -> Victim? {
       and victim.next_page == @flash.first_page(victim.erase_block)
   }
 
+  claim if result is some(victim) and @leveler is some(leveler) {
+    if must_level(leveler, @flash, @frontier) {
+      victim.erase_block == leveler.least_worn
+    } else {
+      not victim.is_leveling
+    }
+  }
+
   claim never panics
   claim terminates
 

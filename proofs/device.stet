@@ -65,6 +65,16 @@ spec fn may_be_cleaned(victim: Victim, flash: Flash, leveler: Leveler?) -> Bool 
     }
 }
 
+// README.md's rule for taking the least worn. Either the gap allows none that's worth cleaning, or
+// pages could move into one that's the whole gap ahead.
+spec fn must_level(leveler: Leveler, flash: Flash, frontier: Frontier) -> Bool {
+  (every at in 0..flash.headers.size { not (flash.can_recover(at) and leveler.allows(flash, at)) })
+    or (flash.headers.get(leveler.least_worn) is some(least)
+      and least.written == flash.geometry.pages_per_erase_block
+      and ((frontier.next_erase_block() is some(next) and not leveler.allows(flash, next))
+        or (frontier.other_erase_block() is some(other) and not leveler.allows(flash, other))))
+}
+
 proof fn oldest_only_forwards_its_own(notices: [Notice], name: Name) {
   require notices.size > 0
   claim name == notices[0].old_name or forwarded(notices, name) == forwarded(notices[1..], name)
