@@ -1,7 +1,8 @@
 # Notes
 
 ## Open questions about the spec
-- What should happen when I name an erase block that's worth cleaning, but is already the whole wear gap ahead of the least worn? The ticket "Clean the erase block that I name" says that one worth cleaning is erased, and doesn't mention the gap. Erasing it would break rule 10, and leveling first would break rule 11. So it's refused, with a fourth reason, `:ahead_in_wear`, which comes after the ticket's three.
+- Does "any spare room up to two erase blocks" cover a host that uses its room up before it asks again? It's taken to mean one that asks before each write. A host that writes more than an erase block between cleanings begins worn erase blocks before cold data can, and may get 3 million writes and not 4. So may one that writes during every wait of a tiny table. README.md has the figures. To help those, the device would have to begin erase blocks out of order, or level at other times.
+- Is padding acceptable? Keeping cold data apart can leave two erase blocks partly written, and freed pages in those can't be recovered until they're full. So that this never costs capacity, the device pads one when nothing else would make the room, and counts those pages in `moves`.
 
 ## Rules that must always hold
 1. A block reads back as I wrote it until I free it, wherever cleaning has put it.
@@ -36,6 +37,7 @@
 - A wear gap is a whole number from 1 up. It leaves the capacity as it is, and takes one page of room.
 - With a gap, the cleaner may take a full erase block that has no freed page, so a `clean` may gain no room. Its moves are ordinary ones. They and its erase count as leveling, even if the host frees one of its pages while the cleaner waits.
 - With a gap, cold data moves before it has to: when the cleaner chooses, it takes the least worn erase block, if that's full, whenever one that's partly written or next to be begun is the whole gap ahead. Of several that are least worn, it's the first. A gap above the endurance never moves cold data.
+- Only a call that needs room pads an erase block, so `clean` never does. It pads the less worn of the two. That doesn't count as leveling.
 - There's nothing to clean exactly when no erase block is worth cleaning, whether or not the gap allows that erase yet. So an idle device doesn't wear itself.
 - The gap is never a reason to refuse a write, a request for room or a close.
 - A full forwarding table only holds up a move that needs a notice. Cleaning can still move a root, or erase an erase block that has no blocks left. But it finishes the erase block that it has taken first, even one that it took for leveling.

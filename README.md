@@ -31,6 +31,8 @@ fn main() {
 | `clean_erase_block(erase_block)` | Cleans the erase block that you pick, as described below. |
 | `close()`, `Volume.open(device)` | Save the map on the device under root 0, and find it again. |
 
+**Don't acknowledge a notice on a closed volume's device,** even if it's waiting. The saved map still has the old names, and acknowledging gives one up, so `Volume.open` may then refuse the volume as `:damaged`. Open the volume instead, call `repair()`, and ask the volume to go on cleaning. Then close it again.
+
 ### Getting a volume or a device back
 `close` can fail on flash that's nearly worn out, since a volume holds back no erased pages for its map. Its failure is a `CloseRefused`, which has the `reason` and the `volume`. You can go on using that volume, and try to close it again.
 
@@ -101,9 +103,16 @@ fn main() {
 | `capacity`, `used`, `counts` | Report space and work. |
 | `wear_gap()`, `most_erases()`, `fewest_erases()`, `erases_of(erase_block)` | Report wear. The first is none without a gap, and the last is none outside the flash. `Geometry`'s `endurance` limits the erases of each erase block. |
 
-`name.bits()` and `Name.from_bits(n)` let you keep names inside blocks. If your host has to write its repaired pointers before it acknowledges, keep `room()` above one erase block plus those writes, since cleaning uses up room before it gives any back.
+`name.bits()` and `Name.from_bits(n)` let you keep names inside blocks.
 
 demo/main.stet follows one block through a move. To build it, run `stet build demo/main.stet -o tmp/demo`.
+
+### If your host saves its repairs
+If your host has to write its repaired pointers before it acknowledges, keep `room()` above one erase block plus those writes, since cleaning uses up room before it gives any back. With a table that's smaller than an erase block, count the writes for each time that it fills.
+
+- **Leave that much of the capacity unused.** `make_room(n)` fails with `:full` if n is more than `capacity - used`, even if the room is already there.
+- **It may be that no margin is enough.** With a wear gap of 1, one request for room can level all of your cold data, which gains no room while your saves use it up. With a small table on nearly full flash, such as a table of 4 at 90% full, saves can take more room than cleaning gains, even with no gap. Then the save and the cleaning both wait, or the request goes on cleaning and never gets its room.
+- **To get going again, acknowledge without saving.** Repair your pointers in memory, acknowledge the notices and ask for the room again, until that succeeds. Then save. No block is lost, but the pointers that you saved earlier are stale until then.
 
 ## Picking what to clean
 To try a cleaning policy of your own, call `clean_erase_block` on a device or a volume. A device's `usage_of` gives the pages that an erase block has had `written` since its last erase, and how many of those are `live`, roots included, or none outside the flash. This host takes the erase blocks in turn, which is roughly by age.
@@ -190,13 +199,18 @@ These are the writes that succeed on that flash, in millions. The program above 
 | the first tenth, nine times in ten | 1.39 | 1.39 | 1.43 | 1.43 | 1.42 | 1.40 |
 | the first tenth only | 1.32 | 1.34 | 3.03 | 3.87 | 4.37 | 4.13 |
 | block 0 only | 1.02 | 1.00 | 2.96 | 3.95 | 4.54 | 4.30 |
+| each block in order, round and round, on a volume of 15,000 | 4.79 | 4.93 | 3.91 | 2.93 | 4.79 | 4.79 |
 
 A gap of 1 buys nothing, since all the cold data has to move for each erase that the others get. A wide gap leaves more erases unused at the end, and one above the endurance never moves cold data.
 
-- **What the cleaner takes.** It passes over an erase block that's the whole gap ahead. It takes the least worn one, with or without a freed page, when it finds nothing else to clean but those, or when the pages would move into one that's the whole gap ahead. So cold data rests in the most worn erase blocks while the others catch up. When no erase block is worth cleaning, nothing is leveled.
+**A gap can also cost much of the lifetime,** as a gap of 4 does in the last load. The device can't know which data will stay cold, so it may level blocks that are just about to be replaced. Measure your own load with and without the gap.
+
+- **What the cleaner takes.** It passes over an erase block that's the whole gap ahead. It takes the least worn one, with or without a freed page, when it finds nothing else to clean but those, or when pages could move into one that's the whole gap ahead. That's when such an erase block is partly written or is the next to be begun, and the least worn is full. So cold data rests in the most worn erase blocks while the others catch up. When no erase block is worth cleaning, nothing is leveled.
+- **Where the pages go.** Erase blocks are begun in the order of their erases, but one that's partly written may be set aside so that cold data gets a worn one to itself. So two can be partly written. If those tie up so many freed pages that there's no other way to make room within the capacity, the device pads one and cleans it. Each page of padding counts as a move, and has no notice.
+- **If your host keeps spare room.** With a gap of 16, asking for room for any fixed number of blocks from 1 to 129 before each write leaves the third and fourth loads over 4.3 million writes. But cold data only moves when you clean, so a host that writes more than an erase block between cleanings fills some of the worn ones itself. The third load gets 2.98 million if you ask for room for 128 only when there's none. It can get as few as 2.57 million if you keep more than an erase block of room, with a table of 4, and write each time that the cleaner waits.
 - **If your host picks.** Naming an erase block never starts leveling. The gap still holds, but the lifetime depends on your policy: with `clean_in_turn` above and a gap of 16, the third load gets 1.30 million writes, and not 4.37.
 - **What it costs.** `counts.leveling_moves` and `counts.leveling_erases` are those of erase blocks that had no freed page when the cleaner took them. `moves` and `erases` include them. They're ordinary moves, which send notices and wait for a full table. The capacity is the same, `room()` is one page less, and a `clean` may gain no room.
-- **How much one write can set off.** A write that has room moves nothing. One that has none can, at worst, clean every erase block once, and so move all of your data, waiting each time that the table fills. A gap of 1 comes close: in the runs above, one write erased 204 of the 256 erase blocks. With the other gaps, no write erased more than 2, and without a gap, 1.
+- **How much one write can set off.** A write that has room moves nothing. One that has none can, at worst, clean every erase block once, and so move all of your data, waiting each time that the table fills. A gap of 1 comes close: in the runs above, one write erased 204 of the 256 erase blocks. With the other gaps, no write erased more than 2 in the first four loads, or 120 in the last. Without a gap, none erased more than 1.
 
 ## Speed
 bench/main.stet overwrites a volume at random, with 256 pages in an erase block. Amplification is the pages that the flash writes for each one that the host does. The times are the simulator's own on one core, and include cleaning and repair. A read returns the data without copying it. The whole flash is held in memory, at 16 bytes more than its size for each page.
@@ -225,10 +239,12 @@ These hold for every geometry and endurance, with any wear gap or none, and for 
 **Room and wear**
 - `used` is the number of blocks that are stored, and a write of the right size fails with `:full` just when that's the capacity.
 - Below the capacity, such a write succeeds if `room()` isn't 0. Otherwise it can fail only with `:waiting` or `:worn_out`.
-- A host that acknowledges a notice each time that a write waits can't be kept waiting forever. That leaves out a host that has to write before it acknowledges. The margin of room suggested above for such a host isn't proved, and with a wear gap it can run out.
+- A host that acknowledges a notice each time that a write waits can't be kept waiting forever.
+- A host that can't save its repairs can always go on by making them in memory and acknowledging. Its pointers keep their blocks, and it gets any room within the unused capacity and can then write a root, unless the flash has worn out. That a margin lets it save first is only tested.
 - While `room()` isn't 0, a write to a block or a root takes one page of it, and moves and erases nothing. `make_room` changes nothing if the room is already there. One `clean` takes less than an erase block of room.
 - `:worn_out` comes only when no erase block is worth cleaning, and worn-out ones hold so many freed pages that what's left of the capacity is too small. One is worth cleaning if it's full, has a freed page and can be erased again. None is erased more often than its endurance.
 - With a wear gap, the most worn and least worn erase blocks are within it after every call, even one that waits or fails. When a call fails with `:worn_out`, every erase block is within the gap of its endurance.
+- With a gap, the cleaner chooses the least worn erase block in the two cases that "What the cleaner takes" gives, and otherwise one that's worth cleaning. That it looks at just the erase blocks that are partly written or next to be begun is only tested.
 - One `clean` erases one erase block at most. There's nothing to clean just when no erase block is worth cleaning, and then no count changes. A host that cleans and acknowledges always gets there.
 - `counts` has the number of writes that succeeded, roots included, the number of other pages that the flash has written, and the number of erases. The leveling moves and erases are no more than those totals, and are 0 without a gap.
 - Once a device is made, no call that changes it allocates memory.
@@ -254,11 +270,11 @@ These hold for every geometry and endurance, with any wear gap or none, and for 
 
 ## What's only tested
 - That the device's memory is under 50 KB, and the same for any size of flash.
-- That the cleaner takes the emptiest of its samples. The proofs only say that each erase block it takes is worth cleaning or, with a gap, the least worn. So amplification, lifetime and speed are only measured.
-- That a device with a gap writes its erase blocks in the order of their erases, which moves and erases it counts as leveling, and that one write erases no erase block twice.
+- That the cleaner takes the emptiest of its samples. The proofs only say when it takes the least worn, and that any other is worth cleaning. So amplification, lifetime and speed are only measured.
+- That a device with a gap begins its erase blocks in the order of their erases, that it keeps cold data apart, when it pads, which moves and erases it counts as leveling, and that one write erases no erase block twice.
 - Which reason `Volume.open` or `Volume.new` gives when it refuses a device.
 - That those two and `close` don't copy the flash.
 
-The device is also tested against a plain model, and the volume against a plain array, with and without a gap, both on flash that lasts and on flash that wears out. One script works a volume on a million pages, and another wears out 256 MiB of flash and reads every block after `close` fails. Three more check the lifetimes with a gap of 16, level a million erase blocks, and clean a million by name.
+The device is also tested against a plain model, and the volume against a plain array, with and without a gap, both on flash that lasts and on flash that wears out. One script works a volume on a million pages, and another wears out 256 MiB of flash and reads every block after `close` fails. Three more check the lifetimes with a gap of 16, level a million erase blocks, and clean a million by name. Two check the lifetimes with spare room, and one runs hosts that save their repairs. slow/every_spare_room.stet, which you build and run by hand, tries every amount from 1 to 129.
 
 Power cuts, bit errors and timing aren't simulated.

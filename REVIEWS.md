@@ -1,5 +1,7 @@
 # Reviews
 
+Bugs 1 to 3 below have since been fixed, apart from the limits that README.md gives.
+
 ## 2027-01-08, at 3af05aa
 I found two bugs, both with a wear gap. Neither loses data or gives the wrong data.
 

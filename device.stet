@@ -71,7 +71,7 @@ pub CleanError is Shown {
 
 // The pages that the host has written, the pages that cleaning has moved, and the erases. The
 // leveling moves and erases are those of erase blocks that had no freed page when the cleaner took
-// them. `moves` and `erases` include them.
+// them. `moves` and `erases` include them, and `moves` includes any padding.
 pub data Counts {
   writes: Int = 0,
   moves: Int = 0,
@@ -421,6 +421,7 @@ fn cleaners_room(geometry: Geometry, leveler: Leveler?) -> Size {
 }
 
 // Cleans until this many blocks can be written with no further cleaning, and so with no moves.
+// It fails with `:full` if they wouldn't fit in the capacity, even if the room is there.
 pub fn Device.make_room(edit self, blocks: Size) fails WriteError {
   claim never allocates
   claim never panics except [add_up]

@@ -218,7 +218,7 @@ pub fn Volume.clean_erase_block(edit self, erase_block: Int) -> Cleaning fails C
 // hands the volume back instead. It may then have cleaned and repaired, but has written nothing.
 //
 // The device may go on cleaning. As long as nobody acknowledges its notices, the saved names keep
-// working, and `open` will find everything.
+// working, and `open` will find everything. If it waits, open the volume and `repair`.
 pub fn Volume.close(take self) -> Device fails CloseRefused {
   claim if succeeds {
     (old self).is_saved_on(result) and keeps_other_roots(old @device, result)
