@@ -562,6 +562,7 @@ inline fn Device.clean_victim(edit self, victim: Victim) -> Cleaning {
   spec start = self
   end = @flash.first_page(victim.erase_block + 1)
   for page in victim.next_page..end {
+    // Each move keeps what the host can read, and takes a page of the room that was kept for it.
     invariant @victim == victim and @flash.is_unused_before(victim.erase_block, page)
     invariant @has_worked(start) and @has_erased(old self, none)
     invariant @keeps_blocks(old self) and @keeps_notices(old self) and @keeps_roots(old self)

@@ -188,6 +188,7 @@ pub fn Flash.pad(edit self, erase_block: u32) {
   claim terminates
 
   while not @is_full(erase_block) {
+    // Each page is discarded as soon as it's written, so no name ever leads to it.
     invariant @has_padded(old self, erase_block) and @named_pages() == (old self).named_pages()
     decreases @geometry.pages_per_erase_block - @headers[erase_block].written
 

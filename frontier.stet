@@ -27,9 +27,6 @@ pub fn Frontier.new(flash: Flash, order: Order) -> Frontier {
   claim if flash.is_new() { result.tracks(flash) }
   claim result.room == flash.geometry.pages() and result.order == order
 
-  spec size = flash.geometry.pages_per_erase_block
-  prove if flash.is_new() { erased_pages(flash.headers, size) == flash.geometry.pages() }
-
   Frontier {
     order,
     open: none,
@@ -257,7 +254,6 @@ pub proof fn discarded_pages_add_up(frontier: Frontier, flash: Flash) {
   claim every header in flash.headers { header.written - header.live <= discarded }
 
   size = flash.geometry.pages_per_erase_block
-  sum_bounds(flash.headers, _ => size, size, size)
 
   // `discarded` is the sum of what each erase block has discarded, and none of those is negative.
   prove flash.headers.sum(header => header.written - header.live)
@@ -275,15 +271,7 @@ pub proof fn every_page_is_accounted_for(frontier: Frontier, flash: Flash) {
   endurance = flash.geometry.endurance
 
   // Nothing is wasted outside the open erase block, and the one that was set aside.
-  prove headers.sum(header => wasted(header, endurance)) <= frontier.tied_up_pages(flash) by {
-    others = if frontier.aside is some(aside) {
-      headers.with_item_at(aside, Header { next_erased: none })
-    } else {
-      headers
-    }
-
-    sum_differs_at(others, frontier.open else 0, header => wasted(header, endurance), _ => 0)
-  }
+  prove headers.sum(header => wasted(header, endurance)) <= frontier.tied_up_pages(flash)
 
   what_is_wasted(flash)
 }
@@ -298,13 +286,7 @@ proof fn what_is_wasted(flash: Flash) {
       - flash.live_pages()
       - flash.lost_pages()
 
-  headers = flash.headers
-  sum_bounds(headers, _ => size, size, size)
-  prove headers.sum(header => wasted(header, flash.geometry.endurance))
-    == headers.sum(_ => size)
-      - erased_pages(headers, size)
-      - flash.live_pages()
-      - flash.lost_pages()
+  sum_bounds(flash.headers, _ => size, size, size)
 }
 
 spec fn wasted(header: Header, endurance: Int) -> Int {
