@@ -34,7 +34,7 @@ fn main() {
 **Don't acknowledge a notice on a closed volume's device,** even if it's waiting. The saved map still has the old names, and acknowledging gives one up, so `Volume.open` may then refuse the volume as `:damaged`. Open the volume instead, call `repair()`, and ask the volume to go on cleaning. Then close it again.
 
 ### Getting a volume or a device back
-`close` can fail on flash that's nearly worn out, since a volume holds back no erased pages for its map. Its failure is a `CloseRefused`, which has the `reason` and the `volume`. You can go on using that volume, and try to close it again.
+`close` can fail on flash that's nearly worn out, since a volume holds back no erased pages for its map, which would distort the amplification that you measure. Its failure is a `CloseRefused`, which has the `reason` and the `volume`. You can go on using that volume, and try to close it again.
 
 `Volume.new` and `Volume.open` fail with a `DeviceRefused`, which has the `reason` and the `device`, just as you gave it. The reason is `:small_pages`, `:too_large`, `:in_use`, `:no_volume` or `:damaged`.
 
@@ -96,7 +96,7 @@ fn main() {
 | `write(tag, bytes)` | Stores a page and returns its name, cleaning first if it has to. It fails with `:wrong_size`, `:full`, `:waiting` or `:worn_out`. |
 | `read(name)`, `tag(name)`, `locate(name)` | Return the block's data, its tag or its newest name, or none for a stale name. |
 | `free(name)` | Gives up a block, by any name that still works. |
-| `pending()`, `notice(position)`, `acknowledge(notice)` | Count, read and acknowledge notices. Read any of them, but acknowledge the oldest first. |
+| `pending()`, `notice(position)`, `acknowledge(notice)` | Count, read and acknowledge notices. Read any of them, but acknowledging any but the oldest fails with `NotOldest`. |
 | `write_root(root, bytes)`, `read_root(root)`, `clear_root(root)` | Use the fixed addresses 0 to 3, which never need repair. |
 | `clean()`, `make_room(n)`, `room()` | Clean one erase block, clean until n writes need no cleaning, or say how many need none now. |
 | `clean_erase_block(erase_block)`, `usage_of(erase_block)` | Clean the erase block that you pick, or say how many of its pages are written and live. |
