@@ -205,6 +205,8 @@ A gap of 1 buys nothing, since all the cold data has to move for each erase that
 
 **A gap can also cost much of the lifetime,** as a gap of 4 does in the last load. The device can't know which data will stay cold, so it may level blocks that are just about to be replaced. Measure your own load with and without the gap.
 
+**Don't clean once for each write.** One freed page makes an erase block worth cleaning, so that wears the flash out. The experiment with no gap then ends after 36,069 writes, and not 1.32 million.
+
 - **What the cleaner takes.** It passes over an erase block that's the whole gap ahead. It takes the least worn one, with or without a freed page, when it finds nothing else to clean but those, or when pages could move into one that's the whole gap ahead. That's when such an erase block is partly written or is the next to be begun, and the least worn is full. So cold data rests in the most worn erase blocks while the others catch up. When no erase block is worth cleaning, nothing is leveled.
 - **Where the pages go.** Erase blocks are begun in the order of their erases, but one that's partly written may be set aside so that cold data gets a worn one to itself. So two can be partly written. If those tie up so many freed pages that there's no other way to make room within the capacity, the device pads one and cleans it. Each page of padding counts as a move, and has no notice.
 - **If your host keeps spare room.** With a gap of 16, asking for room for any fixed number of blocks from 1 to 129 before each write leaves the third and fourth loads over 4.3 million writes. But cold data only moves when you clean, so a host that writes more than an erase block between cleanings fills some of the worn ones itself. The third load gets 2.98 million if you ask for room for 128 only when there's none. It can get as few as 2.57 million if you keep more than an erase block of room, with a table of 4, and write each time that the cleaner waits.
