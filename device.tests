@@ -1,10 +1,11 @@
 import bytes
 import random
+import ./tests/support { repair, repair_oldest }
 
-const small = Geometry { erase_blocks: 6, pages_per_erase_block: 4, page_size: 2 }
+const tiny = Geometry { erase_blocks: 6, pages_per_erase_block: 4, page_size: 2 }
 
-fn small_device(forwarding_limit: ForwardingLimit = 8) -> Device {
-  Device.new(small, forwarding_limit)
+fn tiny_device(forwarding_limit: ForwardingLimit = 8) -> Device {
+  Device.new(tiny, forwarding_limit)
 }
 
 // Writes blocks that are freed at once, to give the cleaner something to recover.
@@ -15,7 +16,7 @@ fn Device.write_garbage(edit self, count: Size) {
 fn Device.oldest(self) -> Notice { @notice() else panic("no notice is waiting") }
 
 test "a block is read by the name that the device chose" {
-  var device = small_device()
+  var device = tiny_device()
   first = device.write(10, "ab")
   second = device.write(20, "cd")
   expect device.read(first) == "ab".bytes and device.tag(first) == 10
@@ -24,26 +25,26 @@ test "a block is read by the name that the device chose" {
 }
 
 test "a freed block's name is stale" {
-  var device = small_device()
+  var device = tiny_device()
   name = device.write(0, "ab")
   expect device.free(name) and device.used == 0
   expect device.read(name) is none and device.tag(name) is none and not device.free(name)
 }
 
 test "a name that was never given finds nothing" (name: Name) {
-  var device = small_device()
+  var device = tiny_device()
   if device.write(0, "ab") == name { return }
   expect device.read(name) is none and not device.free(name) and device.used == 1
 }
 
 test "data of the wrong size is refused" {
-  var device = small_device()
+  var device = tiny_device()
   expect device.write(0, each("", "a", "abc")) fails :wrong_size
   expect device.used == 0
 }
 
 test "a full device refuses a write until a block is freed" {
-  var device = small_device()
+  var device = tiny_device()
   names = List.filled_by(device.capacity, _ => device.write(0, "ab"))
   expect names.size == 12
   expect device.write(0, "ab") fails :full
@@ -51,18 +52,18 @@ test "a full device refuses a write until a block is freed" {
 }
 
 test "a request for room beyond the unused capacity is refused, though the room is there" {
-  var device = small_device()
+  var device = tiny_device()
   _ = device.write(0, "ab")
   expect device.room() == 20 and device.capacity - device.used == 11
   expect device.make_room(11) succeeds
   expect device.make_room(12) fails :full
 }
 
-expect Device.new(Geometry { ..small, erase_blocks: 3 }) fails TooSmall {}
-expect Device.new(Geometry { ..small, erase_blocks: 7, pages_per_erase_block: 1 }).capacity == 1
+expect Device.new(Geometry { ..tiny, erase_blocks: 3 }) fails TooSmall {}
+expect Device.new(Geometry { ..tiny, erase_blocks: 7, pages_per_erase_block: 1 }).capacity == 1
 
 test "an old name works through two moves, until its own is acknowledged" {
-  var device = small_device()
+  var device = tiny_device()
   first = device.write(7, "ab")
   for _ in 0..2 {
     device.write_garbage(3)
@@ -83,7 +84,7 @@ test "an old name works through two moves, until its own is acknowledged" {
 }
 
 test "a stale name can't read or free the block that has its page now" {
-  var device = small_device()
+  var device = tiny_device()
   stale = device.write(1, "ab")
   device.write_garbage(3)
   expect device.clean() == :erased
@@ -97,7 +98,7 @@ test "a stale name can't read or free the block that has its page now" {
 }
 
 test "freeing by an old name frees the block where it is, and keeps the notice" {
-  var device = small_device()
+  var device = tiny_device()
   name = device.write(1, "ab")
   device.write_garbage(3)
   expect device.clean() == :erased and device.free(name)
@@ -105,7 +106,7 @@ test "freeing by an old name frees the block where it is, and keeps the notice" 
 }
 
 test "cleaning waits for a full table, and then goes on from where it stopped" {
-  var device = small_device(forwarding_limit: 2)
+  var device = tiny_device(forwarding_limit: 2)
   names = List.filled_by(3, at => device.write(u64(at), "a{at}"))
   device.write_garbage(1)
   expect device.clean() == :waiting and device.clean() == :waiting
@@ -122,7 +123,7 @@ test "cleaning waits for a full table, and then goes on from where it stopped" {
 }
 
 test "a notice can't be acknowledged out of turn, or twice" {
-  var device = small_device()
+  var device = tiny_device()
   for tag in 0..2 { _ = device.write(u64(tag), "ab") }
   device.write_garbage(2)
   expect device.clean() == :erased
@@ -135,7 +136,7 @@ test "a notice can't be acknowledged out of turn, or twice" {
 }
 
 test "a root is moved with no notice, even while the table is full" {
-  var device = small_device(forwarding_limit: 1)
+  var device = tiny_device(forwarding_limit: 1)
   _ = device.write(0, "ab")
   device.write_root(3, "cd")
   device.write_garbage(2)
@@ -144,14 +145,14 @@ test "a root is moved with no notice, even while the table is full" {
 }
 
 test "a made-up name can't reach a root" {
-  var device = small_device()
+  var device = tiny_device()
   device.write_root(0, "ab")
   guess = Name.at(try device.root_pages[0], 1)
   expect device.read(guess) is none and not device.free(guess)
 }
 
 test "every root can be replaced on a full device" {
-  var device = small_device(forwarding_limit: 1000)
+  var device = tiny_device(forwarding_limit: 1000)
   for _ in 0..device.capacity { _ = device.write(0, "ab") }
   for round in 0..10 {
     for root in 0..root_count { device.write_root(root, "{round}{root}") }
@@ -162,14 +163,14 @@ test "every root can be replaced on a full device" {
 }
 
 test "worn-out flash refuses writes, and still has its data" {
-  var device = Device.new(Geometry { ..small, endurance: 2 })
+  var device = Device.new(Geometry { ..tiny, endurance: 2 })
   name = device.write(0, "ab")
   expect device.write_garbage(100) fails WriteError.worn_out
   expect device.most_erases() == 2 and device.read(name) == "ab".bytes
 }
 
 test "on its last erase, a block waits for the table before the flash is called worn out" {
-  var device = Device.new(Geometry { ..small, endurance: 1 }, forwarding_limit: 1)
+  var device = Device.new(Geometry { ..tiny, endurance: 1 }, forwarding_limit: 1)
   names = List.filled_by(2, at => device.write(u64(at), "a{at}"))
   device.write_root(1, "rr")
   expect device.write_garbage(100) fails WriteError.waiting
@@ -207,7 +208,7 @@ test "flash is only worn out when no erase block is worth cleaning" (
   wear_gap: Few?,
   seed: u32,
 ) {
-  geometry = Geometry { ..small, erase_blocks: 10, endurance: lives - 1 }
+  geometry = Geometry { ..tiny, erase_blocks: 10, endurance: lives - 1 }
   var device = Device.new(geometry, limit, samples, wear_gap), rng = random.new(seed)
   var names = List.filled_by(1 + rng.below(device.capacity - 1), at => device.write(u64(at), "ab"))
   loop {
@@ -219,9 +220,8 @@ test "flash is only worn out when no erase block is worth cleaning" (
     } catch error {
       if error is :worn_out { break }
       expect error == :waiting and device.garbage(is_worn_out: false) > 0
-      notice = device.oldest()
-      if names[Int(notice.tag)] == notice.old_name { names[Int(notice.tag)] = notice.new_name }
-      device.acknowledge(notice)
+      expect device.pending() > 0
+      repair_oldest(edit device, edit names)
     }
   }
 
@@ -317,7 +317,7 @@ test "a device with a gap keeps its rules, with cold data and until it wears out
   picks_its_own: Bool,
   seed: u32,
 ) {
-  geometry = Geometry { ..small, erase_blocks: 10, pages_per_erase_block: pages, endurance: 12 }
+  geometry = Geometry { ..tiny, erase_blocks: 10, pages_per_erase_block: pages, endurance: 12 }
   var device = Device.new(geometry, limit, samples, gap), rng = random.new(seed)
   var model = WearModel { erased: List.filled_by(geometry.erase_blocks, at => Int(at)) }
   var names = List.filled_by(1 + rng.below(device.capacity), at => device.write(u64(at), "ab"))
@@ -346,10 +346,7 @@ test "a device with a gap keeps its rules, with cold data and until it wears out
       names[at] = device.write(u64(at), "ab")
     }
 
-    if rng.below(2) == 0 and device.notice() is some(notice) {
-      if names[Int(notice.tag)] == notice.old_name { names[Int(notice.tag)] = notice.new_name }
-      device.acknowledge(notice)
-    }
+    if rng.below(2) == 0 { repair_oldest(edit device, edit names) }
   }
 
   expect device.fewest_erases() >= geometry.endurance - gap
@@ -419,7 +416,7 @@ test "a named erase block is cleaned or refused by the rules, and a refusal leav
   seed: u32,
 ) {
   geometry = Geometry {
-    ..small,
+    ..tiny,
     erase_blocks: 10,
     pages_per_erase_block: pages,
     endurance: 2 * lives,
@@ -450,7 +447,7 @@ test "a named erase block is cleaned or refused by the rules, and a refusal leav
         is_waiting = cleaning is :waiting
       }
       5 => if device.notice() is some(notice) {
-        if names[Int(notice.tag)] == notice.old_name { names[Int(notice.tag)] = notice.new_name }
+        repair(edit names, notice)
         device.acknowledge(notice)
         twin.acknowledge(notice)
       }
@@ -480,8 +477,8 @@ fn Device.memory(self) -> Int? {
 }
 
 test "the device's memory is the same for a thousand times the flash, and after use" {
-  memory = try Device.new(small).memory()
-  geometry = Geometry { ..small, erase_blocks: 600, pages_per_erase_block: 40 }
+  memory = try Device.new(tiny).memory()
+  geometry = Geometry { ..tiny, erase_blocks: 600, pages_per_erase_block: 40 }
   var large = Device.new(geometry, wear_gap: each(none, 1))
   expect memory < 50_000 and large.memory() == memory
 

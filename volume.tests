@@ -2,10 +2,7 @@ import codec
 import random
 import sim
 import ./flash { Geometry }
-
-const small = Geometry { erase_blocks: 8, pages_per_erase_block: 4, page_size: 16 }
-
-fn page_of(value: u64) -> List<u8> { concat([value.le_bytes(), value.be_bytes()]) }
+import ./tests/support { page_of, small }
 
 test "a block reads as its last write, until it's trimmed" {
   var volume = Volume.new(Device.new(small), 3)
@@ -74,10 +71,10 @@ fn refused_close(take volume: Volume) -> Volume {
 }
 
 // On flash that can't be erased, writes 100 to block 1, and then each of 1 to `last` to block 0.
-fn worn_volume(last: u64) -> Volume {
+fn worn_volume(last: Int) -> Volume {
   var volume = Volume.new(Device.new(Geometry { ..small, endurance: 0 }), 2)
   volume.write(1, page_of(100))
-  for value in 1..=last { volume.write(0, page_of(u64(value))) }
+  for value in 1..=last { volume.write(0, page_of(value)) }
   volume
 }
 
@@ -105,7 +102,7 @@ test "a close that moves blocks and then fails loses none of them" {
   device = Device.new(Geometry { ..small, endurance: 1 }, forwarding_limit: 1)
   var volume = Volume.new(device, 9), rng = random.new(1), has_failed_after_moving = false
   for step in 0..100 {
-    volume.write(rng.below(9), page_of(u64(step))) catch :worn_out { break }
+    volume.write(rng.below(9), page_of(step)) catch :worn_out { break }
     _ = volume.close() catch refused {
       for block in 0..9 { expect refused.volume.read(block) == volume.read(block) }
       moves = refused.volume.device.counts.moves - volume.device.counts.moves
@@ -119,7 +116,7 @@ test "a close that moves blocks and then fails loses none of them" {
 // Its first erase block has two live blocks and two freed pages.
 fn closed_volume() -> Device {
   var volume = Volume.new(Device.new(small), 3)
-  for block in [0, 1, 1, 1] { volume.write(block, page_of(u64(block))) }
+  for block in [0, 1, 1, 1] { volume.write(block, page_of(block)) }
   volume.close()
 }
 
@@ -374,7 +371,7 @@ fn compare_with_array(geometry: Geometry, limit: Small, wear_gap: Small?, seed: 
   device.write_root(1, page_of(7))
   size = Volume.max_size(device)
   var volume = Volume.new(device, size), rng = random.new(seed)
-  var model = List<u64?>.filled(size, none), refused = 0
+  var model = List<Int?>.filled(size, none), refused = 0
   for step in 0..500 {
     block = rng.below(size)
     match rng.below(32) {
@@ -388,8 +385,8 @@ fn compare_with_array(geometry: Geometry, limit: Small, wear_gap: Small?, seed: 
       5 | 6 => _ = volume.clean_erase_block(rng.below(geometry.erase_blocks)) catch _ {}
       else => {
         {
-          volume.write(block, page_of(u64(step)))
-          model[block] = u64(step)
+          volume.write(block, page_of(step))
+          model[block] = step
         } catch error {
           volume.expect_worn_out(error, 1)
           refused += 1
@@ -398,7 +395,7 @@ fn compare_with_array(geometry: Geometry, limit: Small, wear_gap: Small?, seed: 
     }
 
     for at, value in model {
-      expect volume.read(at).map(bytes => copy bytes) == value.map(page_of)
+      expect volume.read(at).map(bytes => copy bytes) == value.map(written => page_of(written))
     }
 
     expect volume.device.used == model.count(value => value is not none)

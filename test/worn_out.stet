@@ -5,20 +5,15 @@
 // that of the program that started it. volume.tests checks that the flash isn't copied.
 
 import nameless { CloseRefused, Device, Geometry, Volume }
+import ../tests/support { page_of }
 
 const geometry = Geometry { erase_blocks: 256, page_size: 4096, endurance: 0 }
 const size = 50_000
 
-fn page_of(step: Int) -> List<u8> {
-  var page = List.filled(geometry.page_size, u8(step % 256))
-  page.store_le64(0, u64(step))
-  page
-}
-
 fn main() {
   var worn = Volume.new(Device.new(geometry), size), last_writes = List.filled(size, 0), step = 0
   loop {
-    worn.write(step % size, page_of(step)) catch :worn_out { break }
+    worn.write(step % size, page_of(step, geometry.page_size)) catch :worn_out { break }
     last_writes[step % size] = step
     step += 1
   }
@@ -27,7 +22,9 @@ fn main() {
 
   _ = worn.close() catch CloseRefused { reason: :worn_out, volume } {
     for block, last in last_writes {
-      if volume.read(block) != page_of(last)[..] { panic("block {block} has the wrong data") }
+      if volume.read(block) != page_of(last, geometry.page_size)[..] {
+        panic("block {block} has the wrong data")
+      }
     }
 
     return

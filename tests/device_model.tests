@@ -3,6 +3,7 @@
 
 import nameless { Device, Endurance, Geometry, Name, Notice, Root, WriteError }
 import random
+import ./support { repair_all }
 
 // Its names run from the oldest that still works to the newest.
 type Block { tag: u64, bytes: List<u8>, names: List<Name>, is_freed: Bool = false }
@@ -235,10 +236,7 @@ test "a host that acknowledges can always replace a block on a full device" (
     expect device.free(names[at])
     while device.room() == 0 {
       expect device.clean() != :nothing_to_clean
-      while device.notice() is some(notice) {
-        names[Int(notice.tag)] = notice.new_name
-        device.acknowledge(notice)
-      }
+      repair_all(edit device, edit names)
     }
 
     names[at] = device.write(u64(at), "ab")

@@ -1,15 +1,7 @@
 // A host that picks the erase blocks to clean, as a user of the package sees it.
 
 import nameless { CleanError, Counts, Device, DeviceRefused, Geometry, Name, Volume }
-
-const small = Geometry { erase_blocks: 8, pages_per_erase_block: 4, page_size: 16 }
-
-fn page_of(value: Int) -> List<u8> { concat([u64(value).le_bytes(), u64(value).be_bytes()]) }
-
-// Each block's tag and data are its position in the result.
-fn write_blocks(edit device: Device, count: Size) -> List<Name> {
-  List.filled_by(count, at => device.write(u64(at), page_of(at)))
-}
+import ./support { page_of, small, write_blocks }
 
 // Fills erase blocks 0, 1 and 2, and leaves 1, 3 and 4 of their pages live.
 fn start(edit device: Device) -> List<Name> {

@@ -1,10 +1,7 @@
 // Where the wear goes, as a user of the package sees it.
 
 import nameless { Device, Endurance, Geometry, Name, Volume, WearGap }
-
-const small = Geometry { erase_blocks: 8, pages_per_erase_block: 4, page_size: 16 }
-
-fn page_of(value: u64) -> List<u8> { concat([value.le_bytes(), value.be_bytes()]) }
+import ./support { page_of, repair_oldest, small, write_blocks }
 
 fn wear_of(device: Device) -> List<Int> {
   List.filled_by(
@@ -74,13 +71,13 @@ test "with a gap, it wears them all in turn" {
 
 // Fills erase block 0 with three blocks and root 1.
 fn write_cold_data(edit device: Device) -> List<Name> {
-  names = List.filled_by(3, at => device.write(u64(at), page_of(u64(at))))
+  names = write_blocks(edit device, 3)
   device.write_root(1, page_of(7))
   names
 }
 
 fn expect_cold_data(device: Device, names: [Name]) {
-  for at, name in names { expect device.read(name) == page_of(u64(at))[..] }
+  for at, name in names { expect device.read(name) == page_of(at)[..] }
   expect device.read_root(1) == page_of(7)[..]
 }
 
@@ -115,10 +112,7 @@ test "leveling waits for a full table" {
       expect device.pending() == 1 and (has_waited or device.erases_of(0) == 0)
       expect device.clean() == :waiting and device.counts == counts
       has_waited = true
-
-      notice = try device.notice()
-      names[Int(notice.tag)] = notice.new_name
-      device.acknowledge(notice)
+      repair_oldest(edit device, edit names)
     }
   }
 
@@ -181,10 +175,6 @@ test "naming an erase block can't start leveling, but goes on with it" {
   expect device.counts.leveling_erases == 1 and device.counts.leveling_moves == 4
 }
 
-fn write_blocks(edit device: Device, count: Size) -> List<Name> {
-  List.filled_by(count, _ => device.write(9, page_of(9)))
-}
-
 // Fills erase block 0 with cold data, and wears the others until erase block 1, which is the next
 // to be begun, is 2 erases ahead. Newer blocks fill erase block 6, and all but a page of 7.
 fn wear_around_cold_data(edit device: Device) -> (List<Name>, List<Name>) {
@@ -237,7 +227,7 @@ test "freed pages in two partly written erase blocks cost no capacity" {
   device.acknowledge(try device.notice())
   device.make_room(43)
   expect device.erases_of(7) == 2 and device.counts.moves == 9 and device.counts.leveling_moves == 7
-  expect device.read(newer[14]) == page_of(9)[..]
+  expect device.read(newer[14]) == page_of(14)[..]
 }
 
 fn use_up_room(edit device: Device) {
@@ -266,13 +256,13 @@ test "leveling stops once there's an erase block that the gap lets the cleaner t
 // Each of its nine blocks has been written once.
 fn full_volume(geometry: Geometry, wear_gap: WearGap?) -> Volume {
   var volume = Volume.new(Device.new(geometry, wear_gap: wear_gap), 9)
-  for block in 0..9 { volume.write(block, page_of(u64(block))) }
+  for block in 0..9 { volume.write(block, page_of(block)) }
   volume
 }
 
 test "with a gap, flash that has worn out has used nearly all of its erases" {
   wear_gap: WearGap? = each(none, 2)
-  var volume = full_volume(Geometry { ..small, endurance: 20 }, wear_gap), last: u64 = 0
+  var volume = full_volume(Geometry { ..small, endurance: 20 }, wear_gap), last = 0
   loop {
     volume.write(0, page_of(last + 1)) catch :worn_out { break }
     last += 1
@@ -283,15 +273,15 @@ test "with a gap, flash that has worn out has used nearly all of its erases" {
   expect volume.device.most_erases() == 20
   expect if wear_gap is none { fewest == 0 } else { fewest >= 18 }
   expect volume.read(0) == page_of(last)[..]
-  for block in 1..9 { expect volume.read(block) == page_of(u64(block))[..] }
+  for block in 1..9 { expect volume.read(block) == page_of(block)[..] }
 }
 
 test "a volume opens after much leveling was done without it" {
   var device = full_volume(small, 1).close()
-  for value in 0..100 { device.write_root(1, page_of(u64(value))) }
+  for value in 0..100 { device.write_root(1, page_of(value)) }
   expect device.fewest_erases() >= 2
 
   volume = Volume.open(device)
   expect volume.device.wear_gap() == 1
-  for block in 0..9 { expect volume.read(block) == page_of(u64(block))[..] }
+  for block in 0..9 { expect volume.read(block) == page_of(block)[..] }
 }
