@@ -1,6 +1,6 @@
 import bytes
 import random
-import ./tests/support { repair, repair_oldest }
+import ./tests/support { page_of, repair, repair_oldest, small, write_blocks }
 
 const tiny = Geometry { erase_blocks: 6, pages_per_erase_block: 4, page_size: 2 }
 
@@ -51,6 +51,15 @@ test "a full device refuses a write until a block is freed" {
   expect device.free(names[0]) and device.read(device.write(0, "cd")) == "cd".bytes
 }
 
+test "a full device checks the size first, and still grants room for no blocks" {
+  var device = Device.new(small)
+  _ = write_blocks(edit device, 20)
+  expect device.write(0, page_of(0, 15)) fails :wrong_size
+  expect device.write(0, page_of(0)) fails :full
+  expect device.make_room(0) succeeds
+  expect device.room() == 9
+}
+
 test "a request for room beyond the unused capacity is refused, though the room is there" {
   var device = tiny_device()
   _ = device.write(0, "ab")
@@ -61,6 +70,10 @@ test "a request for room beyond the unused capacity is refused, though the room 
 
 expect Device.new(Geometry { ..tiny, erase_blocks: 3 }) fails TooSmall {}
 expect Device.new(Geometry { ..tiny, erase_blocks: 7, pages_per_erase_block: 1 }).capacity == 1
+
+expect "{WriteError.full}" == "the device has no room for another block"
+expect "{CleanError.ahead_in_wear}" == "another erase would take the erase block past the wear gap"
+expect "{NotOldest {}}" == "only the oldest waiting notice can be acknowledged"
 
 test "an old name works through two moves, until its own is acknowledged" {
   var device = tiny_device()
@@ -133,6 +146,21 @@ test "a notice can't be acknowledged out of turn, or twice" {
   device.acknowledge(first)
   expect device.acknowledge(first) fails NotOldest {}
   expect device.pending() == 1
+}
+
+test "a notice that has been altered can't be acknowledged" {
+  var device = Device.new(small)
+  names = write_blocks(edit device, 4)
+  for name in names[..3] { expect device.free(name) }
+  expect device.clean() == :erased
+  notice = device.oldest()
+  expect notice == Notice { tag: 3, old_name: Name.at(3, 1), new_name: Name.at(4, 1) }
+
+  expect device.acknowledge(Notice { ..notice, tag: 9 }) fails NotOldest {}
+  expect device.acknowledge(Notice { ..notice, new_name: Name.at(5, 1) }) fails NotOldest {}
+  expect device.pending() == 1 and device.read(notice.old_name) == page_of(3)[..]
+  device.acknowledge(notice)
+  expect device.read(notice.old_name) is none
 }
 
 test "a root is moved with no notice, even while the table is full" {

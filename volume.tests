@@ -2,7 +2,7 @@ import codec
 import random
 import sim
 import ./flash { Geometry }
-import ./tests/support { page_of, small }
+import ./tests/support { page_of, small, write_blocks }
 
 test "a block reads as its last write, until it's trimmed" {
   var volume = Volume.new(Device.new(small), 3)
@@ -13,6 +13,30 @@ test "a block reads as its last write, until it's trimmed" {
   volume.trim(2)
   expect volume.read(2) is none and volume.device.used == 0
 }
+
+test "trimming a block that has no data changes nothing" {
+  var volume = Volume.new(Device.new(small), 3)
+  for block in [0, 1] { volume.write(block, page_of(block)) }
+  for block in [2, 1, 1] { volume.trim(block) }
+  expect volume.read(0) == page_of(0)[..] and volume.read(1) is none and volume.read(2) is none
+  expect volume.device.used == 1 and volume.device.room() == 27 and volume.device.counts.writes == 2
+}
+
+test "the largest volume grows with the names that fit in a page" {
+  (page_size, size) = each((15, 0), (16, 9), (23, 9), (24, 12), (128, 17))
+  expect Volume.max_size(Device.new(Geometry { ..small, page_size })) == size
+}
+
+test "a new volume is refused for small pages first, then for its size, and then for other data" {
+  var device = Device.new(small), narrow = Device.new(Geometry { ..small, page_size: 15 })
+  _ = write_blocks(edit device, 1)
+  _ = write_blocks(edit narrow, 1)
+  expect Volume.new(narrow, 10) fails DeviceRefused { reason: :small_pages, .. }
+  expect Volume.new(device, 10) fails DeviceRefused { reason: :too_large, .. }
+  expect Volume.new(device, 9) fails DeviceRefused { reason: :in_use, .. }
+}
+
+expect "{VolumeError.damaged}" == "the saved map doesn't match what's on the device"
 
 test "a volume has to fit, on a device that nobody else is using" {
   var device = Device.new(small)
@@ -131,6 +155,13 @@ test "a closed volume is saved under root 0, in the documented layout" {
   expect root == "6e6d6c7303000000" + "0300000001000000" + "0000000000000000"
   expect first_page == "0200000001000000" + "0100000001000000" + "0000000000000000"
   expect last_page == "0000000000000000" + "0000000001000000" + "0000000000000000"
+}
+
+test "a volume of no blocks is saved in its root alone" {
+  device = Volume.new(Device.new(small), 0).close()
+  expect device.counts.writes == 1 and device.used == 0 and device.read_root(0) is not none
+  volume = Volume.open(device)
+  expect volume.size() == 0 and volume.device.read_root(0) is none
 }
 
 test "a volume is found again after the device has cleaned without it" {
