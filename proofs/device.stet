@@ -1,4 +1,6 @@
-// What ties the device's memory to its flash.
+// What ties the device's memory to its flash. This has the lemmas, and the private terms in the
+// claims on Device and on the cleaner's steps. A term that a public call's claim uses goes in
+// device/definitions.stet.
 
 part of device
 
