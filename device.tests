@@ -1,6 +1,5 @@
 import bytes
-import random
-import ./tests/support { page_of, repair, repair_oldest, small, write_blocks }
+import ./tests/support { page_of, small, write_blocks }
 
 const tiny = Geometry { erase_blocks: 6, pages_per_erase_block: 4, page_size: 2 }
 
@@ -12,6 +11,9 @@ fn tiny_device(forwarding_limit: ForwardingLimit = 8) -> Device {
 fn Device.write_garbage(edit self, count: Size) {
   for _ in 0..count { _ = @free(@write(0, "--")) }
 }
+
+// This lets tests/inspection.tests and the models read the flash.
+pub fn flash_of(device: Device) -> read Flash { device.flash }
 
 fn Device.oldest(self) -> Notice { @notice() else panic("no notice is waiting") }
 
@@ -209,294 +211,6 @@ test "on its last erase, a block waits for the table before the flash is called 
   expect device.write(2, "a2") succeeds
   expect device.read(moved.new_name) == "a0".bytes and device.read(names[1]) == "a1".bytes
   expect device.read_root(1) == "rr".bytes
-}
-
-// The pages that were written and are no longer in use, in full erase blocks that are worn out, or
-// in those that aren't. It counts the pages themselves, and shares no code with the cleaner.
-fn Device.garbage(self, is_worn_out: Bool) -> Int {
-  var count = 0
-  size = @geometry().pages_per_erase_block
-  for page, spare in @flash.spares {
-    erases = @flash.headers[page / size].erases
-    is_full = @flash.spares[page / size * size + size - 1].cycle > erases
-    if is_full and spare.use is :unused and (erases == @geometry().endurance) == is_worn_out {
-      count += 1
-    }
-  }
-
-  count
-}
-
-type Few = Int where 1 <= it <= 4
-
-test "flash is only worn out when no erase block is worth cleaning" (
-  lives: Few,
-  limit: Few,
-  samples: Few,
-  wear_gap: Few?,
-  seed: u32,
-) {
-  geometry = Geometry { ..tiny, erase_blocks: 10, endurance: lives - 1 }
-  var device = Device.new(geometry, limit, samples, wear_gap), rng = random.new(seed)
-  var names = List.filled_by(1 + rng.below(device.capacity - 1), at => device.write(u64(at), "ab"))
-  loop {
-    at = rng.below(names.size)
-    {
-      if rng.below(4) == 0 { device.write_root(rng.below(root_count), "rr") }
-      name = device.write(u64(at), "ab")
-      expect device.free(replace(edit names[at], name))
-    } catch error {
-      if error is :worn_out { break }
-      expect error == :waiting and device.garbage(is_worn_out: false) > 0
-      expect device.pending() > 0
-      repair_oldest(edit device, edit names)
-    }
-  }
-
-  expect device.garbage(is_worn_out: false) == 0
-  expect device.used + device.garbage(is_worn_out: true) > device.capacity
-  expect names.all(name => device.read(name) == "ab".bytes)
-}
-
-// A plain model of the rules for a wear gap, which watches the flash between calls. `erased` has
-// the erase blocks that aren't full, in the order of their erases. `taken` is the flash as it was
-// when the cleaner took the erase block that it's waiting to finish.
-type WearModel {
-  erased: List<Int>,
-  taken: Flash? = none,
-  moves: Int = 0,
-  leveling_moves: Int = 0,
-  leveling_erases: Int = 0,
-}
-
-// Erase blocks are begun in order, and at most two are partly written.
-fn WearModel.check_order(edit self, device: Device) {
-  begun = @erased.count(at => device.flash.headers[at].written > 0)
-  expect @erased[begun..].all(at => device.flash.headers[at].written == 0)
-  untouched = @erased.size - begun
-  @erased.retain(at => not device.flash.is_full(u32(at)))
-  expect @erased.size - untouched <= 2
-}
-
-// Checks the erase block that the cleaner would take now against README.md's rule for leveling.
-fn WearModel.check_choice(self, device: Device, gap: Int) {
-  if @taken is not none or device.garbage(is_worn_out: false) == 0 { return }
-  headers = device.flash.headers
-  fewest = device.fewest_erases()
-  least_worn = headers.find_min_by(header => header.erases) else panic("flash isn't empty")
-
-  // Moves go into an erase block that's partly written, or into the next one to be begun.
-  begun = @erased.count(at => headers[at].written > 0)
-  could_rest = @erased.first_items(begun + 1).any(at => headers[at].erases == fewest + gap)
-  allowed = List
-    .filled_by(headers.size, at => Int(at))
-    .filter(at => device.expected_refusal(at, none) is none)
-  if allowed.is_empty() or (could_rest and not @erased.has(least_worn)) {
-    expect device.erased_next() == least_worn
-  } else {
-    expect allowed.has(device.erased_next())
-  }
-}
-
-// Cleans the named erase block, or has the device choose if there's none or it's refused.
-fn Device.clean_preferring(edit self, named: Int?) -> Cleaning {
-  erase_block = named else return @clean()
-  @clean_erase_block(erase_block) catch _ { @clean() }
-}
-
-fn WearModel.clean(edit self, edit device: Device, named: Int?) -> Cleaning {
-  before = copy device
-  cleaning = device.clean_preferring(named)
-  @check_order(device)
-  expect (cleaning is :nothing_to_clean) == (before.garbage(is_worn_out: false) == 0)
-  expect device.counts.erases == before.counts.erases + Int(cleaning is :erased)
-  if cleaning is :nothing_to_clean {
-    expect device.counts == before.counts
-    return cleaning
-  }
-
-  taken = @taken.take() else before.flash
-  @moves += device.counts.moves - before.counts.moves
-  if cleaning is :waiting {
-    @taken = taken
-    return cleaning
-  }
-
-  for erase_block, header in taken.headers {
-    if device.erases_of(erase_block) == Int(header.erases) { continue }
-    @erased.push(erase_block)
-    if header.live == device.geometry().pages_per_erase_block {
-      @leveling_erases += 1
-      @leveling_moves += @moves
-    }
-  }
-
-  @moves = 0
-  expect device.counts.leveling_erases == @leveling_erases
-  expect device.counts.leveling_moves == @leveling_moves
-  cleaning
-}
-
-test "a device with a gap keeps its rules, with cold data and until it wears out" (
-  pages: Few,
-  limit: Few,
-  samples: Few,
-  gap: Few,
-  picks_its_own: Bool,
-  seed: u32,
-) {
-  geometry = Geometry { ..tiny, erase_blocks: 10, pages_per_erase_block: pages, endurance: 12 }
-  var device = Device.new(geometry, limit, samples, gap), rng = random.new(seed)
-  var model = WearModel { erased: List.filled_by(geometry.erase_blocks, at => Int(at)) }
-  var names = List.filled_by(1 + rng.below(device.capacity), at => device.write(u64(at), "ab"))
-  hot = 1 + rng.below(names.size)
-  cleans_early = rng.below(2) == 0
-  loop {
-    model.check_order(device)
-    model.check_choice(device, gap)
-    expect device.most_erases() - device.fewest_erases() <= gap
-
-    // One write erases no erase block twice.
-    var trial = copy device
-    trial.write_root(0, "rr") catch _ {}
-    for at, header in device.flash.headers {
-      expect trial.flash.headers[at].erases <= header.erases + 1
-    }
-
-    if device.room() == 0 or (cleans_early and rng.below(3) == 0) {
-      named: Int? = if picks_its_own { rng.below(geometry.erase_blocks) } else { none }
-      if model.clean(edit device, named) is :nothing_to_clean and device.room() == 0 { break }
-    } else if rng.below(8) == 0 {
-      device.write_root(rng.below(root_count), "rr")
-    } else {
-      at = rng.below(hot)
-      expect device.free(names[at])
-      names[at] = device.write(u64(at), "ab")
-    }
-
-    if rng.below(2) == 0 { repair_oldest(edit device, edit names) }
-  }
-
-  expect device.fewest_erases() >= geometry.endurance - gap
-  expect names.all(name => device.read(name) == "ab".bytes)
-}
-
-// An erase block's usage, counted from its pages. Each is written once between two erases.
-fn Device.counted_usage(self, erase_block: Int) -> Usage? {
-  erases = try @erases_of(erase_block)
-  size = @geometry().pages_per_erase_block
-  spares = @flash.spares[erase_block * size..(erase_block + 1) * size]
-  Usage {
-    written: spares.count(spare => spare.cycle > erases),
-    live: spares.count(spare => spare.use is not :unused),
-  }
-}
-
-// A plain model of the reasons to refuse a named erase block, in their order.
-fn Device.expected_refusal(self, named: Int, taken: Int?) -> CleanError? {
-  usage = @counted_usage(named) else return :outside_flash
-  if taken is some(other) {
-    return if other == named { none } else { :unfinished(other) }
-  }
-
-  erases = try @erases_of(named)
-  is_full = usage.written == @geometry().pages_per_erase_block
-  if not is_full or usage.live == usage.written or erases == @geometry().endurance {
-    return :not_worth_cleaning
-  }
-
-  if erases + 1 - @fewest_erases() > try @wear_gap() { :ahead_in_wear } else { none }
-}
-
-fn Device.refusal_of(edit self, named: Int) -> CleanError? {
-  _ = @clean_erase_block(named) catch reason { return reason }
-  none
-}
-
-// Finds which erase block a waiting cleaner has taken, by letting a copy of it finish.
-fn Device.erased_next(self) -> Int {
-  var trial = copy self
-  while trial.clean() is :waiting { trial.acknowledge(trial.oldest()) }
-  for at in 0..@geometry().erase_blocks {
-    if trial.erases_of(at) != @erases_of(at) { return at }
-  }
-
-  panic("a cleaner that waited has an erase block to finish")
-}
-
-fn Device.expect_only_cleaned(self, before: Device, named: Int, cleaning: Cleaning) {
-  for at in 0..@geometry().erase_blocks {
-    erases = Int(before.flash.headers[at].erases) + Int(at == named and cleaning is :erased)
-    expect @erases_of(at) == erases and @usage_of(at) == @counted_usage(at)
-  }
-
-  moves = @counts.moves - before.counts.moves
-  expect @usage_of(named)?.live == before.usage_of(named).map(usage => usage.live - moves)
-  expect cleaning != :nothing_to_clean and (cleaning is :erased) == (@usage_of(named)?.written == 0)
-}
-
-test "a named erase block is cleaned or refused by the rules, and a refusal leaves no trace" (
-  pages: Few,
-  lives: Few,
-  limit: Few,
-  samples: Few,
-  wear_gap: Few?,
-  seed: u32,
-) {
-  geometry = Geometry {
-    ..tiny,
-    erase_blocks: 10,
-    pages_per_erase_block: pages,
-    endurance: 2 * lives,
-  }
-
-  var device = Device.new(geometry, limit, samples, wear_gap), rng = random.new(seed)
-  var names = List.filled_by(1 + rng.below(device.capacity), at => device.write(u64(at), "ab"))
-  var twin = copy device  // This gets every call but those that are refused.
-  var taken: Int? = none
-  for _ in 0..600 {
-    before = copy device
-    var is_waiting = false
-    match rng.below(10) {
-      0..=3 => {
-        named = rng.below(geometry.erase_blocks + 2) - 1
-        if device.expected_refusal(named, taken) is some(reason) {
-          expect device.refusal_of(named) == reason
-        } else {
-          cleaning = device.clean_erase_block(named)
-          expect twin.clean_erase_block(named) == cleaning
-          device.expect_only_cleaned(before, named, cleaning)
-          is_waiting = cleaning is :waiting
-        }
-      }
-      4 => {
-        cleaning = device.clean()
-        expect twin.clean() == cleaning
-        is_waiting = cleaning is :waiting
-      }
-      5 => if device.notice() is some(notice) {
-        repair(edit names, notice)
-        device.acknowledge(notice)
-        twin.acknowledge(notice)
-      }
-      else => if device.room() > 0 {
-        at = rng.below(1 + rng.below(names.size))
-        expect device.free(names[at]) and twin.free(names[at])
-        names[at] = device.write(u64(at), "ab")
-        expect twin.write(u64(at), "ab") == names[at]
-      }
-    }
-
-    if device.counts.erases > before.counts.erases { taken = none }
-    if is_waiting {
-      expect device.pending() == limit
-      taken = device.erased_next()
-    }
-
-    expect twin.counts == device.counts and twin.flash.spares == device.flash.spares
-  }
-
-  expect names.all(name => device.read(name) == "ab".bytes)
 }
 
 // All that a device holds, apart from its flash.
