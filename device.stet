@@ -15,7 +15,7 @@ import ./flash {
 }
 import ./forwarding { Forwarding, ForwardingLimit, Notice, both_names_lead_to_one_place, forwarded }
 import ./frontier { Frontier, discarded_pages_add_up, every_page_is_accounted_for }
-import ./leveler { Leveler, Source, WearGap }
+import ./leveler { Leveler, WearGap }
 import ./name { Name }
 
 // One erase block's worth of pages is kept for the cleaner to move blocks into. Another may be
@@ -62,7 +62,7 @@ pub type Device {
   claim if @leveler is some(leveler) {
     leveler.tracks(@flash)
       and @frontier.order is :oldest_first
-      and @frontier.fills_least_worn_first(@flash, leveler.gap)
+      and @frontier.is_in_wear_order(@flash, leveler.gap)
   } else {
     @frontier.aside is none
   }

@@ -1,4 +1,4 @@
-// Keeps track of the erased pages, in a few words of memory, and chooses the next one to write.
+// Keeps track of the erased pages, in a few words of memory, and writes the next one.
 
 import ./flash { Flash, Header, Use, erased_pages, with_page_written }
 import ./name { Name }
@@ -37,14 +37,20 @@ pub fn Frontier.new(flash: Flash, order: Order) -> Frontier {
   }
 }
 
-// The erase block that the next page will go into, if there's room for one.
-pub fn Frontier.next_erase_block(self) -> u32? { @open else @first_erased }
+// The erase blocks that could take the next page, which always differ. The first one will, unless
+// they're swapped. Every erase block that's partly written is among them.
+pub fn Frontier.candidates(self) -> [u32?; 2] {
+  match (@open, @aside) {
+    (none, none) => [@first_erased, none]
+    (some(_), none) => [@open, @first_erased]
+    (none, some(_)) => [@first_erased, @aside]
+    (some(_), some(_)) => [@open, @aside]
+  }
+}
 
-// The erase block that it would go into after a `switch`.
-pub fn Frontier.other_erase_block(self) -> u32? { @aside else @first_erased }
-
-// Sets the open erase block aside, until the other one is full or this is called again.
-pub fn Frontier.switch(edit self) { swap(edit @open, edit @aside) }
+// Sets the first candidate aside if it's partly written, until the second is full or this is called
+// again.
+pub fn Frontier.swap_candidates(edit self) { swap(edit @open, edit @aside) }
 
 // The freed pages that can't be recovered yet, because their erase blocks aren't full.
 pub fn Frontier.tied_up_pages(self, flash: Flash) -> Int {
@@ -67,7 +73,7 @@ pub fn Frontier.write(edit self, edit flash: Flash, use: Use, tag: u64, bytes: [
   claim flash.has_written(old flash, result, use, tag) and flash.bytes_at(result.page) == bytes
   claim flash.is_same_except(old flash, result.page, result.page)
   claim @tracks(flash)
-  claim @keeps_pace(flash, old self, old flash)
+  claim @keeps_wear_order(flash, old self, old flash)
   claim never panics
 
   flash.write(@advance(flash), use, tag, bytes)
@@ -77,7 +83,7 @@ pub fn Frontier.write(edit self, edit flash: Flash, use: Use, tag: u64, bytes: [
 pub fn Frontier.move(edit self, edit flash: Flash, page: u32) -> Name {
   proved require @tracks(flash) and @room > 0 and flash.is_in_use(page)
   claim @tracks(flash)
-  claim @keeps_pace(flash, old self, old flash)
+  claim @keeps_wear_order(flash, old self, old flash)
   claim never panics
 
   flash.move(page, @advance(flash))
@@ -88,7 +94,7 @@ pub fn Frontier.move(edit self, edit flash: Flash, page: u32) -> Name {
 pub fn Frontier.pad(edit self, edit flash: Flash) -> u32 {
   proved require @tracks(flash) and @tied_up_pages(flash) >= flash.geometry.pages_per_erase_block
   claim @tracks(flash)
-  claim @keeps_pace(flash, old self, old flash)
+  claim @keeps_wear_order(flash, old self, old flash)
   claim never panics
   claim terminates
 
@@ -113,8 +119,8 @@ pub fn Frontier.erase(edit self, edit flash: Flash, erase_block: u32) {
   claim every gap: Int {
     if @order is :oldest_first
         and (old flash).is_level(gap)
-        and (old self).fills_least_worn_first(old flash, gap) {
-      @fills_least_worn_first(flash, gap)
+        and (old self).is_in_wear_order(old flash, gap) {
+      @is_in_wear_order(flash, gap)
     }
   }
 
@@ -151,8 +157,8 @@ fn Frontier.advance(edit self, flash: Flash) -> u32 {
   claim result < flash.headers.size and flash.headers[result].written < size
   claim @matches(with_page_written(flash.headers, result), size)
   claim every gap: Int {
-    if gap > 0 and (old self).is_paced(flash.headers, size, gap) {
-      @is_paced(with_page_written(flash.headers, result), size, gap)
+    if gap > 0 and (old self).has_wear_order(flash.headers, size, gap) {
+      @has_wear_order(with_page_written(flash.headers, result), size, gap)
     }
   }
 
@@ -186,7 +192,7 @@ spec fn Frontier.matches(self, headers: [Header], size: Int) -> Bool {
     and (if @aside is some(aside) {
       aside < headers.size
         and 0 < headers[aside].written < size
-        and @next_erase_block() is some(next)
+        and (@open else @first_erased) is some(next)
         and next != aside
     })
     and @first_erased == @erased.first()
@@ -208,19 +214,12 @@ spec fn Frontier.matches(self, headers: [Header], size: Int) -> Bool {
 // No erase block is written, or is due to be, before one that has `gap` fewer erases is full.
 // That's what lets the cleaner erase the least worn whenever it needs to. One is only set aside for
 // another that differs from it in wear, which is what `pad` relies on.
-pub spec fn Frontier.fills_least_worn_first(self, flash: Flash, gap: Int) -> Bool {
-  @is_paced(flash.headers, flash.geometry.pages_per_erase_block, gap)
+pub spec fn Frontier.is_in_wear_order(self, flash: Flash, gap: Int) -> Bool {
+  @has_wear_order(flash.headers, flash.geometry.pages_per_erase_block, gap)
 }
 
-pub spec fn Frontier.keeps_pace(self, flash: Flash, before: Frontier, flash_before: Flash) -> Bool {
-  every gap: Int {
-    if gap > 0 and before.fills_least_worn_first(flash_before, gap) {
-      @fills_least_worn_first(flash, gap)
-    }
-  }
-}
-
-spec fn Frontier.is_paced(self, headers: [Header], size: Int, gap: Int) -> Bool {
+// The same, for headers that the flash is about to have.
+spec fn Frontier.has_wear_order(self, headers: [Header], size: Int, gap: Int) -> Bool {
   opaque
 
   (every begun in headers {
@@ -229,7 +228,7 @@ spec fn Frontier.is_paced(self, headers: [Header], size: Int, gap: Int) -> Bool 
     }
   })
     and (if @aside is some(aside)
-        and @next_erase_block() is some(next)
+        and (@open else @first_erased) is some(next)
         and aside < headers.size
         and next < headers.size {
           headers[next].erases != headers[aside].erases
@@ -242,6 +241,17 @@ spec fn Frontier.is_paced(self, headers: [Header], size: Int, gap: Int) -> Bool 
         }
       }
     }
+}
+
+pub spec fn Frontier.keeps_wear_order(
+  self,
+  flash: Flash,
+  before: Frontier,
+  flash_before: Flash,
+) -> Bool {
+  every gap: Int {
+    if gap > 0 and before.is_in_wear_order(flash_before, gap) { @is_in_wear_order(flash, gap) }
+  }
 }
 
 // The pages that are neither erased nor live include those discarded in any one erase block.

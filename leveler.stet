@@ -6,20 +6,13 @@
 // That alone would buy little lifetime, since cold data would go from one little worn erase block
 // to another, and have to move again in the next lap. So the least worn is also cleaned whenever
 // its data would land in one that's the whole gap ahead. There it can rest until the others catch
-// up.
-//
-// It has to have that erase block to itself. The host's newer blocks are soon freed, and their
-// pages can't be recovered while the erase block is so far ahead. So one that the host has partly
-// written is set aside for the while.
+// up. device/placement.stet sends it there.
 
 import ./flash { Endurance, Flash }
 import ./frontier { Frontier }
 
 // The most by which the erase counts of two erase blocks may differ.
 pub type WearGap = Int where it >= 1
-
-// Where a page that's about to be written comes from.
-pub type Source = host | least_worn
 
 // `least_worn` is the first of the erase blocks with the fewest erases. It crosses the flash once
 // each time that number goes up, so following it reads about one header for each erase.
@@ -40,21 +33,12 @@ pub fn Leveler.erase_limit(self, flash: Flash) -> Endurance {
 
 // Whether to clean the least worn erase block before the one that was chosen.
 pub fn Leveler.is_due(self, flash: Flash, frontier: Frontier, chosen: u32) -> Bool {
-  could_rest = (frontier.next_erase_block() is some(next) and @is_ahead(flash, next))
-    or (frontier.other_erase_block() is some(other) and @is_ahead(flash, other))
+  could_rest = frontier.candidates().any(entry => entry is some(at) and @is_ahead(flash, at))
   @is_ahead(flash, chosen) or (could_rest and flash.is_full(@least_worn))
 }
 
-// Whether a page belongs in the frontier's other erase block. Cold data belongs in one that's the
-// whole gap ahead, and the host's doesn't. One that's among the least worn is never set aside,
-// since the gap may need it to be erased, and so to be full.
-pub fn Leveler.should_switch(self, flash: Flash, frontier: Frontier, source: Source) -> Bool {
-  is_cold = source is :least_worn
-  frontier.next_erase_block() is some(next)
-    and frontier.other_erase_block() is some(other)
-    and @is_ahead(flash, next) != is_cold
-    and @is_ahead(flash, other) == is_cold
-    and flash.headers[next].erases > @fewest_erases(flash)
+pub fn Leveler.is_among_least_worn(self, flash: Flash, erase_block: u32) -> Bool {
+  flash.headers[erase_block].erases == @fewest_erases(flash)
 }
 
 // Whether an erase block is the whole gap ahead of the least worn one.

@@ -71,7 +71,7 @@ fn Device.choose_victim(edit self) -> Victim? {
   erase_limit = @leveler?.erase_limit(@flash) else @flash.geometry.endurance
   var erase_block = try @chooser.choose(@flash, erase_limit)
   if @leveler is some(leveler) and leveler.is_due(@flash, @frontier, erase_block) {
-    unfilled = [@frontier.next_erase_block(), @frontier.other_erase_block()]
+    unfilled = @frontier.candidates()
     @chooser.keep(@flash, erase_block, erase_limit, unfilled)
     erase_block = leveler.least_worn
   }
@@ -120,7 +120,7 @@ inline fn Device.clean_victim(edit self, victim: Victim) -> Cleaning {
 
   proof erase_blocks_are_apart(@flash.geometry, victim.erase_block)
   @victim = victim  // This lets `evacuate` use the room that's kept for the cleaner.
-  if @flash.headers[victim.erase_block].live > 0 { @steer(:least_worn) }
+  if @flash.headers[victim.erase_block].live > 0 { @steer(:cleaner) }
   spec start = self
   end = @flash.first_page(victim.erase_block + 1)
   for page in victim.next_page..end {

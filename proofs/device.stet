@@ -73,8 +73,9 @@ spec fn must_level(leveler: Leveler, flash: Flash, frontier: Frontier) -> Bool {
   (every at in 0..flash.headers.size { not (flash.can_recover(at) and leveler.allows(flash, at)) })
     or (flash.headers.get(leveler.least_worn) is some(least)
       and least.written == flash.geometry.pages_per_erase_block
-      and ((frontier.next_erase_block() is some(next) and not leveler.allows(flash, next))
-        or (frontier.other_erase_block() is some(other) and not leveler.allows(flash, other))))
+      and any entry in frontier.candidates() {
+        entry is some(at) and not leveler.allows(flash, at)
+      })
 }
 
 proof fn oldest_only_forwards_its_own(notices: [Notice], name: Name) {
