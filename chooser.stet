@@ -5,22 +5,24 @@
 
 import random
 import ./flash { Count, Endurance, Flash, Header }
+import ./frontier { Frontier }
 
 // `last_found` is where the last search ended.
 pub type Chooser {
   samples: Count,
   rng: random.Rng,
   last_found: u32 = 0,
-  put_off: u32? = none,
-  shortage: Shortage? = none,
+  postponed: Postponed? = none,
 }
 
-// Says that no erase block below the erase limit has a freed page, apart from those in `unfilled`,
-// which weren't full at the time.
-type Shortage { erase_limit: Endurance, unfilled: [u32?; 2] }
+// A choice that leveling went ahead of, and what was learned in making it. No erase block with
+// fewer erases than `searched_below` has a freed page, apart from those in `unfilled`, which
+// weren't full at the time.
+type Postponed { erase_block: u32, searched_below: Endurance, unfilled: [u32?; 2] }
 
-fn Shortage.still_holds(self, flash: Flash, erase_limit: Endurance) -> Bool {
-  erase_limit == @erase_limit
+// Whether a search is sure to find nothing below this limit.
+fn Postponed.rules_out_search(self, flash: Flash, erase_limit: Endurance) -> Bool {
+  erase_limit <= @searched_below
     and not @unfilled.any(entry => entry is some(at) and is_worth_cleaning(flash, at, erase_limit))
 }
 
@@ -30,8 +32,8 @@ pub fn Chooser.new(samples: Count) -> Chooser { Chooser { samples, rng: random.n
 // Returns none only if no erase block is worth cleaning. It looks for one with fewer erases than
 // `erase_limit`, and only returns another if it finds none of those.
 pub fn Chooser.choose(edit self, flash: Flash, erase_limit: Endurance) -> u32? {
-  proved require erase_limit <= flash.geometry.endurance and @is_for(flash, none)
-  claim @is_for(flash, none)
+  proved require erase_limit <= flash.geometry.endurance and @is_up_to_date(flash, none)
+  claim @is_up_to_date(flash, none)
   claim if result is some(chosen) {
     flash.can_recover(chosen)
   } else {
@@ -42,8 +44,15 @@ pub fn Chooser.choose(edit self, flash: Flash, erase_limit: Endurance) -> u32? {
     every at, header in flash.headers { header.erases >= erase_limit or not flash.can_recover(at) }
   }
 
-  put_off = @put_off.take()
-  shortage = @shortage.take()
+  postponed = @postponed.take()
+  if @sample(flash, erase_limit) is some(best) { return best }
+  if @find(flash, postponed, erase_limit) is some(found) { return found }
+  endurance = flash.geometry.endurance
+  if erase_limit < endurance { @find(flash, postponed, endurance) } else { none }
+}
+
+// Returns the emptiest of the samples that are worth cleaning.
+fn Chooser.sample(edit self, flash: Flash, erase_limit: Endurance) -> u32? {
   count = flash.geometry.erase_blocks
   var best: u32? = none, fewest_live = flash.geometry.pages_per_erase_block
   for _ in 0..@samples {
@@ -55,18 +64,15 @@ pub fn Chooser.choose(edit self, flash: Flash, erase_limit: Endurance) -> u32? {
     }
   }
 
-  if best is not none { return best }
-
-  // The samples all missed.
-  is_short = shortage is some(known) and known.still_holds(flash, erase_limit)
-  if not is_short and @find(flash, put_off, erase_limit) is some(found) { return found }
-  endurance = flash.geometry.endurance
-  if erase_limit < endurance { @find(flash, put_off, endurance) } else { none }
+  best
 }
 
-// Returns an erase block that's worth cleaning, and prefers the one that was put off.
-fn Chooser.find(edit self, flash: Flash, put_off: u32?, erase_limit: Endurance) -> u32? {
-  if put_off is some(earlier) and is_worth_cleaning(flash, earlier, erase_limit) { return earlier }
+// Returns an erase block that's worth cleaning, and prefers the one that was postponed.
+fn Chooser.find(edit self, flash: Flash, postponed: Postponed?, erase_limit: Endurance) -> u32? {
+  if postponed is some(earlier) {
+    if is_worth_cleaning(flash, earlier.erase_block, erase_limit) { return earlier.erase_block }
+    if earlier.rules_out_search(flash, erase_limit) { return none }
+  }
 
   // Going on from the last search gives every erase block its turn, and crosses a stretch of cold
   // data only once in each lap of the flash.
@@ -75,25 +81,29 @@ fn Chooser.find(edit self, flash: Flash, put_off: u32?, erase_limit: Endurance) 
   @last_found
 }
 
-// Keeps a choice that wasn't cleaned for the next call, and whether it was for want of another.
-// Leveling can put one off once for every erase block, and a search each time would take far longer
-// than the leveling does. `unfilled` has to include every erase block that's partly written.
-pub fn Chooser.keep(
+// Keeps what `choose` has just returned for its next call. Leveling can postpone a choice once for
+// every erase block, and a search each time would take far longer than the leveling does.
+pub fn Chooser.postpone(
   edit self,
   flash: Flash,
+  frontier: Frontier,
   chosen: u32,
   erase_limit: Endurance,
-  unfilled: [u32?; 2],
 ) {
-  @put_off = chosen
-  if flash.headers[chosen].erases >= erase_limit { @shortage = Shortage { erase_limit, unfilled } }
+  was_last_resort = flash.headers[chosen].erases >= erase_limit
+  @postponed = Postponed {
+    erase_block: chosen,
+    searched_below: if was_last_resort { erase_limit } else { 0 },
+    unfilled: frontier.candidates(),
+  }
 }
 
-// This has to be called for each page that the host gives up.
-pub fn Chooser.note_freed(edit self, flash: Flash, page: u32) {
-  shortage = @shortage else return
+// Discards a page that the host has given up, which may make its erase block worth cleaning.
+pub fn Chooser.discard(edit self, edit flash: Flash, page: u32) {
+  flash.discard(page)
+  edit postponed = @postponed else return
   header = flash.headers[page / u32(flash.geometry.pages_per_erase_block)]
-  if header.erases < shortage.erase_limit { @shortage = none }
+  postponed.searched_below = min(postponed.searched_below, Int(header.erases))
 }
 
 // Returns the first erase block from `start` on that's worth cleaning, wrapping around at the end.
@@ -118,19 +128,20 @@ pub fn is_worth_cleaning(flash: Flash, erase_block: u32, erase_limit: Endurance)
 
 // Whether what it remembers is true of this flash, apart from the erase block that the cleaner has
 // taken. This is never compiled.
-pub spec fn Chooser.is_for(self, flash: Flash, taken: u32?) -> Bool {
-  (if @put_off is some(earlier) { earlier < flash.headers.size })
-    and if @shortage is some(shortage) { shortage.describes(flash.headers, taken) }
+pub spec fn Chooser.is_up_to_date(self, flash: Flash, taken: u32?) -> Bool {
+  if @postponed is some(earlier) {
+    earlier.erase_block < flash.headers.size and earlier.describes(flash.headers, taken)
+  }
 }
 
-spec fn Shortage.describes(self, headers: [Header], taken: u32?) -> Bool {
+spec fn Postponed.describes(self, headers: [Header], taken: u32?) -> Bool {
   opaque
 
   (every entry in @unfilled {
     if entry is some(at) { at < headers.size }
   })
     and every at, header in headers {
-      if header.erases < @erase_limit and header.live < header.written {
+      if header.erases < @searched_below and header.live < header.written {
         is_at(taken, at) or is_at(@unfilled[0], at) or is_at(@unfilled[1], at)
       }
     }

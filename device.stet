@@ -58,7 +58,7 @@ pub type Device {
   claim @used == @flash.named_pages() and @used <= @capacity and @capacity > 0
   claim @flash.live_pages() == @used + @root_pages.count(page => page is not none)
   claim can_finish_cleaning(@victim, @frontier.room, @flash, @leveler)
-  claim @chooser.is_for(@flash, @victim?.erase_block)
+  claim @chooser.is_up_to_date(@flash, @victim?.erase_block)
   claim if @leveler is some(leveler) {
     leveler.tracks(@flash)
       and @frontier.order is :oldest_first
@@ -219,8 +219,7 @@ pub fn Device.free(edit self, name: Name) -> Bool {
   claim @keeps_names(old self) and @keeps_roots(old self)
 
   current = @locate(name) else return false
-  @flash.discard(current.page)
-  @chooser.note_freed(@flash, current.page)
+  @chooser.discard(edit @flash, current.page)
   @used -= 1
   true
 }
@@ -284,8 +283,7 @@ pub fn Device.clear_root(edit self, root: Root) {
   claim @keeps_blocks(old self) and @keeps_notices(old self)
 
   page = @root_pages[root].take() else return
-  @flash.discard(page)
-  @chooser.note_freed(@flash, page)
+  @chooser.discard(edit @flash, page)
 }
 
 // The number of notices that haven't been acknowledged.

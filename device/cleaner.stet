@@ -71,8 +71,7 @@ fn Device.choose_victim(edit self) -> Victim? {
   erase_limit = @leveler?.erase_limit(@flash) else @flash.geometry.endurance
   var erase_block = try @chooser.choose(@flash, erase_limit)
   if @leveler is some(leveler) and leveler.is_due(@flash, @frontier, erase_block) {
-    unfilled = @frontier.candidates()
-    @chooser.keep(@flash, erase_block, erase_limit, unfilled)
+    @chooser.postpone(@flash, @frontier, erase_block, erase_limit)
     erase_block = leveler.least_worn
   }
 
