@@ -76,11 +76,12 @@ pub type Device {
     and 0 <= @counts.leveling_erases <= @counts.erases
   claim if @leveler is none { @counts.leveling_moves == 0 and @counts.leveling_erases == 0 }
   claim every method except [write, write_root] { @counts.writes == old @counts.writes }
-  // A name that has been given never comes to mean another block, whatever methods are added.
+  // No name is given twice, or comes to mean another block, whatever methods are added.
+  claim every method { @keeps_names(old self) }
   claim every method {
     every name: Name {
       if (old self).has_given(name) {
-        @has_given(name) and (@block(name) is none or @block(name) == (old self).block(name))
+        @block(name) is none or @block(name) == (old self).block(name)
       }
     }
   }
@@ -216,7 +217,7 @@ pub fn Device.free(edit self, name: Name) -> Bool {
   }
 
   claim @notices() == (old self).notices() and @forwarding_limit() == (old self).forwarding_limit()
-  claim @keeps_names(old self) and @keeps_roots(old self)
+  claim @keeps_roots(old self)
 
   current = @locate(name) else return false
   @chooser.discard(edit @flash, current.page)
@@ -331,7 +332,7 @@ pub fn Device.acknowledge(edit self, notice: Notice) fails NotOldest {
     other == notice.old_name or @block(other) == (old self).block(other)
   }
 
-  claim @keeps_names(old self) and @keeps_roots(old self)
+  claim @keeps_roots(old self)
 
   if @forwarding.get(0) != notice { fail NotOldest {} }
   @forwarding.remove_oldest()

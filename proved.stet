@@ -105,7 +105,7 @@ pub fn can_keep_writing(edit device: Device, tag: u64, bytes: [u8]) -> Name fail
   claim terminates
 
   loop {
-    decreases 2 * device.work_left() + device.notices().size
+    decreases device.waits_left()
 
     return device.write(tag, bytes) catch :waiting {
       device.acknowledge(device.notice() else never) catch _ { never }
@@ -136,7 +136,7 @@ pub fn goes_on_by_acknowledging(
 
   loop {
     invariant device.block(pointer) == (old device).block(old pointer)
-    decreases 2 * device.work_left() + device.notices().size
+    decreases device.waits_left()
 
     device.make_room(margin) catch :waiting {
       notice = device.notice() else never
@@ -185,7 +185,7 @@ pub fn cleaning_finishes(edit device: Device) {
   claim terminates
 
   loop {
-    decreases 2 * device.work_left() + device.notices().size
+    decreases device.waits_left()
 
     match device.clean() {
       :erased => {}
@@ -205,7 +205,7 @@ pub fn named_cleaning_finishes(edit device: Device, erase_block: Int) {
 
   loop {
     invariant device.refusal(erase_block) is none and device.has_erased(old device, none)
-    decreases 2 * device.work_left() + device.notices().size
+    decreases device.waits_left()
 
     cleaning = device.clean_erase_block(erase_block) catch _ { never }
     if cleaning is :erased { return }

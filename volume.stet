@@ -115,7 +115,7 @@ pub fn Volume.write(edit self, block: Int, bytes: [u8]) fails WriteError {
 
   loop {
     invariant @keeps_contents(old self)
-    decreases @work_left()
+    decreases @device.waits_left()
 
     name = @device.write(u64(block), bytes) catch :waiting {
       @repair()
@@ -244,7 +244,7 @@ fn Volume.make_room_for_map(edit self) fails WriteError {
 
   loop {
     invariant @keeps_contents(old self)
-    decreases @work_left()
+    decreases @device.waits_left()
 
     @device.make_room(pages_to_save(@names.size, @device)) catch :waiting {
       @repair()

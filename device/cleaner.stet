@@ -130,7 +130,7 @@ inline fn Device.clean_victim(edit self, victim: Victim) -> Cleaning {
     invariant @frontier.room - @flash.headers[victim.erase_block].live
       == start.frontier.room - start.flash.headers[victim.erase_block].live
 
-    if not @evacuate(u32(page), victim.is_leveling) {
+    if not @evacuate(u32(page)) {
       @victim = Victim { ..victim, next_page: u32(page) }
       return :waiting
     }
@@ -142,11 +142,10 @@ inline fn Device.clean_victim(edit self, victim: Victim) -> Cleaning {
 }
 
 // Moves a page if it's live. Returns false if that has to wait for room in the forwarding table.
-fn Device.evacuate(edit self, page: u32, is_leveling: Bool) -> Bool {
+fn Device.evacuate(edit self, page: u32) -> Bool {
   proved require @victim is some(victim)
     and @flash.erase_block_of(page) == victim.erase_block
     and page < @flash.spares.size
-    and is_leveling == victim.is_leveling
   claim if result { not @flash.is_in_use(page) }
   claim result or @flash.headers[@flash.erase_block_of(page)].live > 0
 
@@ -179,7 +178,10 @@ fn Device.evacuate(edit self, page: u32, is_leveling: Bool) -> Bool {
   }
 
   @counts.moves = add_up(@counts.moves, 1)
-  if is_leveling { @counts.leveling_moves = add_up(@counts.leveling_moves, 1) }
+  if @victim is some(victim) and victim.is_leveling {
+    @counts.leveling_moves = add_up(@counts.leveling_moves, 1)
+  }
+
   true
 }
 

@@ -82,16 +82,17 @@ pub spec fn Device.work_left(self) -> Int {
   discarded = @flash.spares.size - @frontier.room - @flash.live_pages()
   leveling = if @leveler is some(leveler) { leveler.erases_left(@flash) } else { 0 }
   if @victim is some(victim) and @flash.headers.get(victim.erase_block) is some(header) {
-    later = if victim.is_leveling { leveling - 1 } else { 1 << 32 }
+    // An ordinary erase may make any amount of leveling due, so this allows for the most.
+    later = if victim.is_leveling { leveling - 1 } else { page_limit }
     from_digits(discarded - (header.written - header.live), later, header.live + 1)
   } else {
     from_digits(discarded, leveling, 0)
   }
 }
 
-spec fn from_digits(first: Int, second: Int, third: Int) -> Int {
-  (first * (1 << 33) + second) * (1 << 33) + third
-}
+// A number that falls each time that a host is told to wait, and acknowledges a notice. Cleaning
+// does work for each notice that it adds, and that counts double so as to outweigh the notice.
+pub spec fn Device.waits_left(self) -> Int { 2 * @work_left() + @notices().size }
 
 // Cleaning has made progress for each notice that it has added.
 pub spec fn Device.has_worked(self, before: Device) -> Bool {

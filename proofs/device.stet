@@ -1,6 +1,5 @@
-// What ties the device's memory to its flash. This has the lemmas, and the private terms in the
-// claims on Device and on the cleaner's steps. A term that a public call's claim uses goes in
-// device/definitions.stet.
+// What ties the device's memory to its flash. This has the lemmas, and the definitions that only
+// this module uses. One that's public goes in device/definitions.stet.
 
 part of device
 
@@ -76,6 +75,16 @@ spec fn must_level(leveler: Leveler, flash: Flash, frontier: Frontier) -> Bool {
       and any entry in frontier.candidates() {
         entry is some(at) and not leveler.allows(flash, at)
       })
+}
+
+// Flash has fewer pages than this, and so fewer erase blocks, and fewer pages in each.
+const page_limit = 1 << 32
+
+// Orders by the first digit, then the second and then the third. The lower two are at most
+// `page_limit`, and the base is above that, so a fall in one outweighs any rise in those after it.
+spec fn from_digits(first: Int, second: Int, third: Int) -> Int {
+  base = 2 * page_limit
+  (first * base + second) * base + third
 }
 
 proof fn oldest_only_forwards_its_own(notices: [Notice], name: Name) {

@@ -13,9 +13,6 @@ spec fn leads_to_blocks(names: [Name], device: Device) -> Bool {
   }
 }
 
-// A number that falls each time that the device has to wait and the map is repaired.
-spec fn Volume.work_left(self) -> Int { 2 * @device.work_left() + @device.notices().size }
-
 spec fn map_pages(size: Int, device: Device) -> Int {
   size.ceil_div(max(names_per_page(device), 1))
 }
