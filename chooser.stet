@@ -103,7 +103,7 @@ pub fn Chooser.discard(edit self, edit flash: Flash, page: u32) {
   flash.discard(page)
   edit postponed = @postponed else return
   header = flash.headers[page / u32(flash.geometry.pages_per_erase_block)]
-  postponed.searched_below = min(postponed.searched_below, Int(header.erases))
+  if header.erases < postponed.searched_below { postponed.searched_below = header.erases }
 }
 
 // Returns the first erase block from `start` on that's worth cleaning, wrapping around at the end.
