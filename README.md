@@ -1,13 +1,21 @@
 # nameless
 
-A simulated flash device that chooses each block's address, for storage researchers.
+This package simulates a flash drive that chooses each block's address. It's for storage researchers who want to try such an interface, and to measure the extra writes and the wear that a load causes.
 
-A file system and a flash drive usually each keep a map of the same data. Here the drive has none. It puts each write where it likes, and returns that place as the block's *name*. When cleaning moves a block, the drive queues a *notice*, and forwards the old name until the host acknowledges it. The drive's memory is four roots, that forwarding table and a few counters: under 50 KB with the default table, however large the flash is.
+A file system and a flash drive usually each keep a map of the same data. Here only the *host* has one, which is the program that uses the drive. The drive, called the *device*, puts each write where it likes, and returns that place as the block's *name*. When it moves a block, it queues a *notice* in its *forwarding table*, and the old name keeps working until the host acknowledges that. The device's memory is under 50 KB with the default table, however large the flash is.
 
-Add the package to a program with `stet add PATH/TO/THIS/FOLDER lab/nameless`.
+It's proved that a block keeps its data through any moves, that a stale name never reads someone else's, and that no notice is lost. Lifetime and speed are only measured. [What's proved](#whats-proved) and [What's only tested](#whats-only-tested) have the full lists.
 
-## With the supplied host
-A `Volume` keeps the one large map, at 8 bytes a block, and repairs it from the notices.
+## A first run
+This program makes 20,000 random writes to a disk of 1,600 blocks, and reports the work that they cost the flash. First make a project, and add the package to it.
+
+```sh
+stet new trial tool empty
+cd trial
+stet add PATH/TO/THIS/FOLDER lab/nameless
+```
+
+Then put this in src/main.stet.
 
 ```stet
 import random
@@ -22,6 +30,28 @@ fn main() {
   Console.print("{counts.writes} writes, {counts.moves} moves, {counts.erases} erases")
 }
 ```
+
+Run it with `stet run`, and it prints this.
+
+```text
+20000 writes, 24380 moves, 1324 erases
+```
+
+So the flash wrote about 2.2 pages for each one that the host did. You can run the other programs on this page in the same way.
+
+## How the flash works
+- Flash is written a *page* at a time, and each of your blocks takes one page. A page can't be written again until it has been erased.
+- An *erase block* is a run of pages that can only be erased together. Each can stand a limited number of erases, which is the flash's *endurance*, and is then worn out.
+- A page is *live* while it holds data that's in use. Freeing or replacing a block leaves a *freed* page, which is of no use until its erase block is erased.
+- *Cleaning* gets those pages back, by moving an erase block's live pages elsewhere and then erasing it. An erase block is *worth cleaning* if it's full, has a freed page and can be erased again. If the forwarding table fills up, the cleaner *waits* for the host to acknowledge a notice.
+- The *capacity* is the most blocks that the device can store. The *room* is the number of pages that you can write before it has to clean. A write that has no room cleans for itself.
+- *Cold data* is data that's seldom or never replaced. Its erase blocks have no freed pages, so they aren't cleaned, and the others take all the wear.
+- A *root* is one of four fixed addresses, where a host can keep what it needs to find everything else.
+
+**Don't clean once for each write.** One freed page makes an erase block worth cleaning, so that wears the flash out. If its host cleans and repairs before each write, the lifetime experiment below, with no gap, ends after 36,069 writes, and not 1.32 million.
+
+## With the supplied host
+A `Volume` makes the device look like an ordinary disk of numbered blocks. It keeps the one large map, at 8 bytes a block, and repairs it from the notices.
 
 | Call | What it does |
 |-|-|
@@ -92,20 +122,20 @@ fn main() {
 
 | Call | What it does |
 |-|-|
-| `Device.new(geometry, forwarding_limit, samples, wear_gap)` | Makes a device. By default 1024 moves can wait, the cleaner takes the emptiest of 32 random erase blocks, and wear isn't leveled. |
+| `Device.new(geometry, forwarding_limit, samples, wear_gap)` | Makes a device. By default 1024 moves can wait, the cleaner takes the emptiest of 32 random erase blocks, and [wear isn't leveled](#leveling-the-wear). |
 | `write(tag, bytes)` | Stores a page and returns its name, cleaning first if it has to. It fails with `:wrong_size`, `:full`, `:waiting` or `:worn_out`. |
 | `read(name)`, `tag(name)`, `locate(name)` | Return the block's data, its tag or its newest name, or none for a stale name. |
 | `free(name)` | Gives up a block, by any name that still works. |
 | `pending()`, `notice(position)`, `acknowledge(notice)` | Count, read and acknowledge notices. Read any of them, but acknowledging any but the oldest fails with `NotOldest`. |
-| `write_root(root, bytes)`, `read_root(root)`, `clear_root(root)` | Use the fixed addresses 0 to 3, which never need repair. |
+| `write_root(root, bytes)`, `read_root(root)`, `clear_root(root)` | Use the roots 0 to 3, which never need repair. |
 | `clean()`, `make_room(n)`, `room()` | Clean one erase block, clean until n writes need no cleaning, or say how many need none now. |
 | `clean_erase_block(erase_block)`, `usage_of(erase_block)` | Clean the erase block that you pick, or say how many of its pages are written and live. |
 | `capacity`, `used`, `counts` | Report space and work. |
-| `wear_gap()`, `most_erases()`, `fewest_erases()`, `erases_of(erase_block)` | Report wear. The first is none without a gap, and the last is none outside the flash. `Geometry`'s `endurance` limits the erases of each erase block. |
+| `wear_gap()`, `most_erases()`, `fewest_erases()`, `erases_of(erase_block)` | Report wear. The first is none without a gap, and the last is none outside the flash. |
 
 `name.bits()` and `Name.from_bits(n)` let you keep names inside blocks.
 
-demo/main.stet follows one block through a move. To build it, run `stet build demo/main.stet -o tmp/demo`.
+demo/main.stet follows one block through a move. To see that, run `stet run demo/main.stet` in this folder.
 
 ### If your host saves its repairs
 If your host has to write its repaired pointers before it acknowledges, keep `room()` above one erase block plus those writes, since cleaning uses up room before it gives any back. With a table that's smaller than an erase block, count the writes for each time that it fills.
@@ -157,7 +187,7 @@ fn main() {
 }
 ```
 
-This is ordinary cleaning, and returns `:erased` or `:waiting`. After a wait, naming that erase block again goes on from where it stopped, and so does any other cleaning. A write that has no room still cleans for itself. A request that's refused changes nothing, and fails with the first `CleanError` that applies.
+This is ordinary cleaning, and returns `:erased` or `:waiting`. After a wait, naming that erase block again goes on from where it stopped, and so does any other cleaning. A request that's refused changes nothing, and fails with the first `CleanError` that applies.
 
 | Reason | When |
 |-|-|
@@ -167,7 +197,9 @@ This is ordinary cleaning, and returns `:erased` or `:waiting`. After a wait, na
 | `:ahead_in_wear` | The device has a wear gap, and one more erase would pass it. Name another, or call `clean()`, which levels when it has to. |
 
 ## Leveling the wear
-Give a device a `wear_gap`, from 1 up, and the erase counts of two erase blocks never differ by more than that. This experiment wears out a volume of which nine tenths never changes.
+Give a device a `wear_gap`, from 1 up, and the erase counts of two erase blocks never differ by more than that. To keep the gap, the cleaner sometimes moves cold data so that its erase block can be used too, which is called *leveling*. If much of your data is cold, start with a gap of 16, which can more than triple the flash's lifetime.
+
+This experiment wears out a volume of which nine tenths never changes.
 
 ```stet
 import random
@@ -191,6 +223,14 @@ fn main() {
 }
 ```
 
+```text
+1315079 writes, 0 leveling moves
+  each erase block has 0 to 300 erases
+4371364 writes, 210816 leveling moves
+  each erase block has 288 to 300 erases
+```
+
+### Choosing a gap
 These are the writes that succeed on that flash, in millions. The program above is the third load.
 
 | The later writes go to | No gap | Gap 1 | 2 | 4 | 16 | 64 |
@@ -205,14 +245,32 @@ A gap of 1 buys nothing, since all the cold data has to move for each erase that
 
 **A gap can also cost much of the lifetime,** as a gap of 4 does in the last load. The device can't know which data will stay cold, so it may level blocks that are just about to be replaced. Measure your own load with and without the gap.
 
-**Don't clean once for each write.** One freed page makes an erase block worth cleaning, so that wears the flash out. The experiment with no gap then ends after 36,069 writes, and not 1.32 million.
+### What a gap costs
+The capacity is the same, `room()` is one page less, and a `clean` may gain no room. Leveling makes ordinary moves, which send notices and wait for a full table. `counts.leveling_moves` and `counts.leveling_erases` are those of erase blocks that had no freed page when the cleaner took them, and `moves` and `erases` include them.
 
-- **What the cleaner takes.** It passes over an erase block that's the whole gap ahead. It takes the least worn one, with or without a freed page, when it finds nothing else to clean but those, or when pages could move into one that's the whole gap ahead. That's when such an erase block is partly written or is the next to be begun, and the least worn is full. So cold data rests in the most worn erase blocks while the others catch up. When no erase block is worth cleaning, nothing is leveled.
-- **Where the pages go.** Erase blocks are begun in the order of their erases, but one that's partly written may be set aside so that cold data gets a worn one to itself. So two can be partly written. If those tie up so many freed pages that there's no other way to make room within the capacity, the device pads one and cleans it. Each page of padding counts as a move, and has no notice.
-- **If your host keeps spare room.** With a gap of 16, asking for room for any fixed number of blocks from 1 to 129 before each write leaves the third and fourth loads over 4.3 million writes. But cold data only moves when you clean, so a host that writes more than an erase block between cleanings fills some of the worn ones itself. The third load gets 2.98 million if you ask for room for 128 only when there's none. It can get as few as 2.57 million if you keep more than an erase block of room, with a table of 4, and write each time that the cleaner waits.
-- **If your host picks.** Naming an erase block never starts leveling. The gap still holds, but the lifetime depends on your policy: with `clean_in_turn` above and a gap of 16, the third load gets 1.30 million writes, and not 4.37.
-- **What it costs.** `counts.leveling_moves` and `counts.leveling_erases` are those of erase blocks that had no freed page when the cleaner took them. `moves` and `erases` include them. They're ordinary moves, which send notices and wait for a full table. The capacity is the same, `room()` is one page less, and a `clean` may gain no room.
-- **How much one write can set off.** A write that has room moves nothing. One that has none can, at worst, clean every erase block once, and so move all of your data, waiting each time that the table fills. A gap of 1 comes close: in the runs above, one write erased 204 of the 256 erase blocks. With the other gaps, no write erased more than 2 in the first four loads, or 120 in the last. Without a gap, none erased more than 1.
+A write that has no room can, at worst, clean every erase block once, and so move all of your data, waiting each time that the table fills. A gap of 1 comes close: in the runs above, one write erased 204 of the 256 erase blocks. With the other gaps, no write erased more than 2 in the first four loads, or 120 in the last. Without a gap, none erased more than 1.
+
+### If your host decides when or what to clean
+The gap always holds, but the lifetime that it buys depends on your host. To keep spare room, ask for it before each write. With a gap of 16, the third and fourth loads then get over 4.3 million writes, for any fixed amount from 1 to 129 blocks.
+
+Cold data only moves during cleaning, so **a host that writes more than an erase block between cleanings, or during every wait, gets a shorter life.** It fills some of the worn erase blocks before the cold data can. A host that picks what to clean can lose all that the gap buys, since naming an erase block never starts leveling. These figures are for the third load, with a gap of 16 and 64 pages in an erase block.
+
+| The host | Writes, in millions |
+|-|-|
+| asks for room for 64 when it has less than 32 | 4.35 |
+| asks for room for 96 when it has less than 32 | 2.65 |
+| asks for room for 128 when it has none | 2.98 |
+| keeps more than an erase block of room, with a table of 4, and writes each time that the cleaner waits | as few as 2.57 |
+| picks what to clean, with `clean_in_turn` above | 1.30 |
+
+### How the device levels
+The cleaner passes over an erase block that's the whole gap ahead of the least worn one. It takes the least worn, with or without a freed page, in two cases:
+1. Every erase block that's worth cleaning is the whole gap ahead.
+2. The least worn is full, and its pages could move into an erase block that's the whole gap ahead, because that one is partly written or is the next to be begun.
+
+So cold data rests in the most worn erase blocks while the others catch up. When no erase block is worth cleaning, nothing is leveled.
+
+Erase blocks are begun in the order in which they were erased, but one that's partly written may be set aside so that cold data gets a worn one to itself. So two can be partly written. If those tie up so many freed pages that there's no other way to make room within the capacity, the device fills one with *padding* and cleans it. Each page of padding counts in `moves`, and has no notice.
 
 ## Speed
 bench/main.stet overwrites a volume at random, with 256 pages in an erase block. Amplification is the pages that the flash writes for each one that the host does. The times are the simulator's own on one core, and include cleaning and repair. A read returns the data without copying it. The whole flash is held in memory, at 16 bytes more than its size for each page.
@@ -229,7 +287,7 @@ The benchmark also runs each load with a wear gap of 16. That changes the amplif
 Reading by an old name takes a step for each of that block's moves that hasn't been acknowledged, so with a very large `forwarding_limit`, repair sooner than you have to. When few erase blocks are worth cleaning, or none is, one `clean` may read every erase block's header.
 
 ## What's proved
-These hold for every geometry and endurance, with any wear gap or none, and for any sequence of calls. proved.stet, device.stet and volume.stet have the claims.
+These hold for every geometry and endurance, with any wear gap or none, and for any sequence of calls. The claims are in proved.stet, device.stet, device/reports.stet, device/cleaner.stet and volume.stet.
 
 **Names and notices**
 - A name reads as what was written under it, through any number of moves, until its block is freed or the notice with that old name is acknowledged.
@@ -244,9 +302,9 @@ These hold for every geometry and endurance, with any wear gap or none, and for 
 - A host that acknowledges a notice each time that a write waits can't be kept waiting forever.
 - A host that can't save its repairs can always go on by making them in memory and acknowledging. Its pointers keep their blocks, and it gets any room within the unused capacity and can then write a root, unless the flash has worn out. That a margin lets it save first is only tested.
 - While `room()` isn't 0, a write to a block or a root takes one page of it, and moves and erases nothing. `make_room` changes nothing if the room is already there. One `clean` takes less than an erase block of room.
-- `:worn_out` comes only when no erase block is worth cleaning, and worn-out ones hold so many freed pages that what's left of the capacity is too small. One is worth cleaning if it's full, has a freed page and can be erased again. None is erased more often than its endurance.
+- `:worn_out` comes only when no erase block is worth cleaning, and worn-out ones hold so many freed pages that what's left of the capacity is too small. No erase block is erased more often than its endurance.
 - With a wear gap, the most worn and least worn erase blocks are within it after every call, even one that waits or fails. When a call fails with `:worn_out`, every erase block is within the gap of its endurance.
-- With a gap, the cleaner chooses the least worn erase block in the two cases that "What the cleaner takes" gives, and otherwise one that's worth cleaning. That it looks at just the erase blocks that are partly written or next to be begun is only tested.
+- With a gap, the cleaner chooses the least worn erase block in the two cases that "How the device levels" gives, and otherwise one that's worth cleaning. That it looks at just the erase blocks that are partly written or next to be begun is only tested.
 - One `clean` erases one erase block at most. There's nothing to clean just when no erase block is worth cleaning, and then no count changes. A host that cleans and acknowledges always gets there.
 - `counts` has the number of writes that succeeded, roots included, the number of other pages that the flash has written, and the number of erases. The leveling moves and erases are no more than those totals, and are 0 without a gap.
 - Once a device is made, no call that changes it allocates memory.
@@ -262,7 +320,7 @@ These hold for every geometry and endurance, with any wear gap or none, and for 
 - A write of the right size, or a `close`, fails only with `:worn_out`, and only as above.
 - A `close` that fails hands back a volume with the same size and blocks. Its device has the same roots, `used` and number of writes, so no part of the map was written.
 - When `Volume.new` or `Volume.open` refuses, the device that comes back is identical to the one that was given.
-- A volume that was closed can be opened, with the same size and blocks, if the device has done nothing but clean in between. Don't acknowledge that cleaning's notices, even if it waits, or `Volume.open` may refuse the volume as `:damaged`.
+- A volume that was closed can be opened, with the same size and blocks, if the device has done nothing but clean in between.
 - `Volume.open` succeeds only if root 0 leads to a whole map, each name in it leads to a block with the right tag, and the device has no other blocks. The volume then has just those blocks. There's no checksum, so someone who rewrites the root or the map to match can still change a volume.
 - A volume leaves roots 1 to 3 alone.
 
@@ -277,6 +335,32 @@ These hold for every geometry and endurance, with any wear gap or none, and for 
 - Which reason `Volume.open` or `Volume.new` gives when it refuses a device.
 - That those two and `close` don't copy the flash.
 
-The device is also tested against a plain model, and the volume against a plain array, with and without a gap, both on flash that lasts and on flash that wears out. One script works a volume on a million pages, and another wears out 256 MiB of flash and reads every block after `close` fails. Three more check the lifetimes with a gap of 16, level a million erase blocks, and clean a million by name. Two check the lifetimes with spare room, and one runs hosts that save their repairs. slow/every_spare_room.stet, which you build and run by hand, tries every amount from 1 to 129.
+The device is also tested against plain models of its names, its wear and its refusals, and the volume against a plain array. Those tests run with and without a gap, both on flash that lasts and on flash that wears out. Scripts check what's too large for them.
+
+| Script | What it checks |
+|-|-|
+| test/readme_figures.stet | The first program and the lifetime experiment give the output above, and the hosts that ask for room for 64 and for 96 get their lifetimes. |
+| test/lifetime.stet | A gap of 16 gives about the lifetimes in the table, under the first four loads. |
+| test/spare_room.stet | Hosts that ask for spare room before each write get at least 4 million writes. |
+| test/any_spare_room.stet | Spare room costs at most 5% of the lifetime, on 300 random choices of flash, gap, table and load. |
+| test/saving_host.stet | A host that keeps its margin can save its repairs, and one whose margin runs out can go on. |
+| test/large_volume.stet | A volume on a million pages keeps every block through cleaning, closing and opening. |
+| test/worn_out.stet | Every block can still be read after 256 MiB of flash wears out and `close` fails. |
+| test/cold_data.stet | The cleaner doesn't search a million cold erase blocks again for each one that it cleans. |
+| test/long_leveling.stet | Leveling a million erase blocks takes time in proportion to their number. |
+| test/named_cleaning.stet | Cleaning a million erase blocks by name does too, and keeps every block. |
+| slow/every_spare_room.stet | Every amount of spare room from 1 to 129 gets at least 4 million writes. You build and run this one by hand. |
 
 Power cuts, bit errors and timing aren't simulated.
+
+## Working on the package
+Run `stet prove --thorough` for the proofs, and `stet test --thorough --scripts` for the tests and the scripts. NOTES.md has the rules that a change has to keep.
+
+| Where | What's there |
+|-|-|
+| nameless.stet | It lists what users can import. |
+| device.stet | It has the device's state and the host's calls. Its other jobs, such as cleaning and placing pages, each have a file in device/. |
+| flash.stet, forwarding.stet, frontier.stet, chooser.stet, leveler.stet | These are the chip, the table of notices, the erased pages, the choice of what to clean and the wear gap. |
+| volume.stet | It has the supplied host, whose saved format is in volume/saved_map.stet. |
+| proved.stet, proofs/ | These are the promises about any number of calls, and the lemmas behind the claims. |
+| tests/ | It has the device's models, the tests that span modules, and the helpers that tests and scripts share. |
