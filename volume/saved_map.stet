@@ -199,6 +199,7 @@ fn free_map(edit device: Device, pages: [Name]) {
   proved require are_map_pages(pages, device)
   claim device.used == old device.used - pages.size
   claim keeps_data(old device, device) and keeps_other_roots(old device, device)
+  claim device.root(map_root) is none
   claim never panics
   claim terminates
 
